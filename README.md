@@ -1,0 +1,3 @@
+# Belt promotion eligibility
+
+An HTTP service on Postgres that tells a martial arts school who is ready for promotion.
