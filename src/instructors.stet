@@ -1,5 +1,8 @@
 // Instructors' accounts and sessions.
-import server/http { Anyone, NoLimit, Request, Response }
+import json { Json }
+import server/account
+import server/db { Tx }
+import server/http { Anyone, NoLimit, Request, Response, SignedIn, Staff }
 import server/members
 import server/members_sql
 import server/verbs { Verbs }
@@ -10,9 +13,64 @@ pub const accounts = members_sql.Accounts {}
 pub const head_role = 1
 
 pub fn add_routes(edit router: http.Router<Text>) {
-  router.with(members.slow, group => { group.write("POST /login", log_in) })
+  router.with(members.slow, group => {
+    group.write("POST /login", log_in)
+    group.write("POST /password", change_password)
+    group.write("POST /instructors", add_instructor)
+  })
+
+  router.write("POST /logout", log_out)
+  router.read("GET /instructors", list_instructors)
+  router.change("POST /instructors/:id/disable", disable)
+  router.change("POST /instructors/:id/enable", enable)
 }
 
 fn log_in(_: Anyone<NoLimit>, request: Request) -> Response {
   members.log_in_by_name(request, accounts)
+}
+
+fn log_out(caller: SignedIn<Text>, request: Request) -> Response {
+  members.log_out(request, caller, accounts)
+}
+
+data Passwords is Json { old_password: account.Password, new_password: account.Password }
+
+// This ends all of the caller's sessions, and the reply has a new token.
+fn change_password(caller: SignedIn<Text>, request: Request, sent: Passwords) -> Response {
+  members.new_password(
+    request,
+    caller,
+    sent.old_password,
+    sent.new_password,
+    accounts,
+    (_, member) => { member.to_response() },
+  )
+}
+
+fn add_instructor(_: Staff<Text>, request: Request) -> Response {
+  members.sign_up(request, members.login_in(request, "name"), accounts, (_, added) => {
+    added.to_member().to_response(201)
+  })
+}
+
+data Instructor { id: Text, name: Text, role: Int, disabled: Bool }
+data Instructors is Json { items: List<Instructor> }
+
+fn list_instructors(_: Staff<Text>) -> Instructors {
+  Instructors {
+    items: members_sql.list().items.map(member => Instructor {
+      id: member.id,
+      name: member.name,
+      role: member.role,
+      disabled: member.disabled,
+    }),
+  }
+}
+
+fn disable(head: Staff<Text>, edit tx: Tx, id: Str) {
+  members.disable(edit tx, id, members.as_staff(head), accounts)
+}
+
+fn enable(head: Staff<Text>, edit tx: Tx, id: Str) {
+  members.enable(edit tx, id, members.as_staff(head), accounts)
 }

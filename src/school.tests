@@ -26,6 +26,11 @@ pub fn try_login(name: Str, password: Str) -> Reply {
   anonymous().post("/login", credentials(name, password))
 }
 
-pub fn log_in(name: Str) -> TestClient {
+pub fn signed_in(name: Str) -> TestClient {
   as_user(name).with_login(try_login(name, password_of(name)))
+}
+
+pub fn hire(head: TestClient, name: Str) -> TestClient {
+  expect head.post("/instructors", credentials(name, password_of(name))).status() == 201
+  signed_in(name)
 }
