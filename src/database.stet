@@ -15,5 +15,9 @@ pub Migrations is db.Schema {
     idempotency_sql.create_table,
     members_sql.create_table,
     session_sql.create_table,
+    db.step(
+      "create_rank",
+      "create table rank (level bigint primary key, name text not null unique)",
+    ),
   ]
 }

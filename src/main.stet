@@ -14,9 +14,11 @@ import server/session
 import server/session_sql
 import ./database
 import ./instructors { accounts, head_role }
+import ./ranks
 
 fn add_routes(edit router: http.Router<Text>) {
   instructors.add_routes(edit router)
+  ranks.add_routes(edit router)
   router.health("/healthz", () => true)
 }
 

@@ -1,0 +1,53 @@
+// The school's ladder of ranks.
+import json { Json }
+import sql { Row }
+import server/db { Tx }
+import server/http { SignedIn, Staff }
+import server/row
+import server/row_ids { Id }
+import server/tables
+import server/verbs { Verbs }
+
+// A rank is known by its level, and a higher level is a higher rank. Levels needn't be consecutive.
+pub type Level = Int where 0 <= it <= 1_000
+
+type RankName = Text where not it.is_blank() and it.char_count() <= 100
+
+pub data Rank is Json, Row { level: Id<Ranks>, name: Text }
+
+pub type Ranks {}
+Ranks is tables.Shared { name = "rank" }
+
+pub Ranks is row_ids.Table {
+  Key = Int
+  fn column() -> row_ids.Column { Ranks.whole().ids_in("level") }
+}
+
+// Returns every rank, from the lowest up.
+pub fn ladder(edit tx: Tx) -> List<Rank> {
+  tx.all<Rank>("select * from {Ranks.rows()} order by level")
+}
+
+pub fn add_routes(edit router: http.Router<Text>) {
+  router.query("GET /ranks", list_ranks)
+  router.change("PUT /ranks/:level", save_rank)
+  router.change("DELETE /ranks/:level", remove_rank)
+}
+
+data Ladder is Json { items: List<Rank> }
+
+fn list_ranks(_: SignedIn<Text>, edit tx: Tx) -> Ladder { Ladder { items: ladder(edit tx) } }
+
+data SentRank is Json { name: RankName }
+
+fn save_rank(_: Staff<Text>, edit tx: Tx, level: Level, sent: SentRank) -> Rank {
+  row.required(tx.execute_one<Rank>("""
+    insert into {Ranks.rows()} (level, name) values ({level}, {sent.name})
+    on conflict (level) do update set name = excluded.name
+    returning *
+    """))
+}
+
+fn remove_rank(_: Staff<Text>, edit tx: Tx, level: Level) {
+  tx.must_change("delete from {Ranks.rows()} where level = {level}")
+}

@@ -1,0 +1,33 @@
+import keys
+import server/scenarios
+import ./school { hire, school_keys, signed_in, with_server }
+
+with scenarios
+with keys.Keys, KeyChecks = school_keys()
+
+test "the head instructor keeps the ladder, and any instructor reads it" {
+  with_server(() => {
+    head = signed_in("sensei")
+    ana = hire(head, "ana")
+    expect head.put("/ranks/20", `{"name": "Yelow"}`).status() == 200
+    expect head.put("/ranks/10", `{"name": "White"}`).status() == 200
+    expect head.put("/ranks/20", `{"name": "Yellow"}`).status() == 200
+    expect ana.put("/ranks/30", `{"name": "Green"}`).status() == 403
+    expect ana.delete("/ranks/10").status() == 403
+
+    listed = ana.get("/ranks")
+    expect listed.int_at("items.size") == 2
+    expect listed.text_at("items.0.name") == "White" and listed.text_at("items.1.name") == "Yellow"
+
+    expect head.delete("/ranks/10").status() == 204 and head.delete("/ranks/10").status() == 404
+  })
+}
+
+test "a rank needs a name of its own" {
+  with_server(() => {
+    head = signed_in("sensei")
+    expect head.put("/ranks/10", `{"name": "White"}`).status() == 200
+    expect head.put("/ranks/20", `{"name": "White"}`).status() == 409
+    expect head.put("/ranks/20", `{"name": " "}`).status() == 400
+  })
+}
