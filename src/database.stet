@@ -19,5 +19,16 @@ pub Migrations is db.Schema {
       "create_rank",
       "create table rank (level bigint primary key, name text not null unique)",
     ),
+    db.step(
+      "create_student",
+      """
+        create table student (
+          id bigserial primary key,
+          name text not null,
+          born_on date not null,
+          started_on date not null check (started_on >= born_on),
+          first_level bigint not null references rank)
+        """,
+    ),
   ]
 }

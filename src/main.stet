@@ -15,10 +15,12 @@ import server/session_sql
 import ./database
 import ./instructors { accounts, head_role }
 import ./ranks
+import ./students
 
 fn add_routes(edit router: http.Router<Text>) {
   instructors.add_routes(edit router)
   ranks.add_routes(edit router)
+  students.add_routes(edit router)
   router.health("/healthz", () => true)
 }
 

@@ -1,4 +1,5 @@
 // The school's ladder of ranks.
+import error
 import json { Json }
 import sql { Row }
 import server/db { Tx }
@@ -28,6 +29,12 @@ pub fn ladder(edit tx: Tx) -> List<Rank> {
   tx.all<Rank>("select * from {Ranks.rows()} order by level")
 }
 
+pub fn check_exists(edit tx: Tx, level: Level) {
+  if tx.one<Int>("select level from {Ranks.rows()} where level = {level}") is none {
+    fail error.bad_request("There's no rank at level {level}.", code: "no_such_rank")
+  }
+}
+
 pub fn add_routes(edit router: http.Router<Text>) {
   router.query("GET /ranks", list_ranks)
   router.change("PUT /ranks/:level", save_rank)
@@ -48,6 +55,7 @@ fn save_rank(_: Staff<Text>, edit tx: Tx, level: Level, sent: SentRank) -> Rank 
     """))
 }
 
+// A foreign key refuses this with 409 if the rank is in a student's record.
 fn remove_rank(_: Staff<Text>, edit tx: Tx, level: Level) {
   tx.must_change("delete from {Ranks.rows()} where level = {level}")
 }

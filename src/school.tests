@@ -34,3 +34,34 @@ pub fn hire(head: TestClient, name: Str) -> TestClient {
   expect head.post("/instructors", credentials(name, password_of(name))).status() == 201
   signed_in(name)
 }
+
+// Adds the ranks White, Yellow and Green at levels 10, 20 and 30, and returns the head instructor.
+pub fn open_school() -> TestClient {
+  head = signed_in("sensei")
+  for (level, name) in [(10, "White"), (20, "Yellow"), (30, "Green")] {
+    expect head.put("/ranks/{level}", json.object().put("name", name).finish()).status() == 200
+  }
+
+  head
+}
+
+pub fn details(
+  name: Str,
+  born_on: Str = "2010-05-01",
+  started_on: Str = "2026-01-01",
+  level: Int = 10,
+) -> Text {
+  json.object()
+    .put("name", name)
+    .put("born_on", born_on)
+    .put("started_on", started_on)
+    .put("first_level", level)
+    .finish()
+}
+
+// Returns the student's path.
+pub fn enrolled(head: TestClient, student: Str) -> Text {
+  added = head.post("/students", student)
+  expect added.status() == 201
+  "/students/{added.int_at("id")}"
+}
