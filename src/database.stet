@@ -1,5 +1,6 @@
 // The tables. Every statement in the program is checked against them.
 import server/db
+import server/db_group
 import server/idempotency_sql
 import server/members_sql
 import server/session_sql
@@ -28,6 +29,18 @@ pub Migrations is db.Schema {
           born_on date not null,
           started_on date not null check (started_on >= born_on),
           first_level bigint not null references rank)
+        """,
+    ),
+    db_group.create_table,
+    db.step(
+      "create_attendance",
+      """
+        create table attendance (
+          id bigserial primary key,
+          student_id bigint not null references student on delete cascade,
+          day date not null,
+          starts_at time not null,
+          constraint attended_once unique (student_id, day, starts_at))
         """,
     ),
   ]

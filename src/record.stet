@@ -1,6 +1,8 @@
 // A student's record, and the changes that can be made to it.
 import json { Json }
+import maps
 import sql { Row }
+import time { TimeOfDay }
 import ./dates { Day }
 import ./ranks { Level }
 
@@ -8,3 +10,46 @@ pub type Name = Text where not it.is_blank() and it.char_count() <= 200
 
 // The student has held the rank `first_level` since `started_on`, unless they were promoted.
 pub data Student is Json, Row { name: Name, born_on: Day, started_on: Day, first_level: Level }
+
+// A class that the student attended. Its time tells it apart from others on that day.
+pub data Class is Json, Row { day: Day, starts_at: TimeOfDay }
+
+// Each Map's keys are its rows' ids.
+pub data Record { student: Student, classes: Map<Int, Class> = Map() }
+
+// A change loads the whole record, so this bounds its cost. It's a class a day for over 50 years.
+const max_classes = 20_000
+
+pub table Refusal  | status: u16 | message: Literal {
+  not_found        | 404         | "That isn't in the student's record."
+  before_start     | 409         | "That would put something before the student's start."
+  already_recorded | 409         | "That class is already recorded for this student."
+  record_full      | 409         | "The student's record has no room for more of those."
+}
+
+// What's true of every saved record.
+pub fn Record.is_valid(self) -> Bool {
+  @classes.all((_, class) => @student.has_started_by(class.day))
+}
+
+fn Student.has_started_by(self, day: Day) -> Bool { @started_on.day_number() <= day.day_number() }
+
+pub fn Record.attend(edit self, class: Class) {
+  // No class is counted twice.
+  claim if (old @classes).any((_, other) => other == class) { fails }
+
+  if not @student.has_started_by(class.day) { fail Refusal.before_start }
+  if @classes.any((_, other) => other == class) { fail Refusal.already_recorded }
+  if @classes.size >= max_classes { fail Refusal.record_full }
+  maps.add(edit @classes, class)
+}
+
+pub fn Record.remove_class(edit self, id: Int) {
+  _ = @classes.swap_remove(id) else fail Refusal.not_found
+}
+
+// Corrects the student's details.
+pub fn Record.correct(edit self, student: Student) {
+  if not @classes.all((_, class) => student.has_started_by(class.day)) { fail Refusal.before_start }
+  @student = student
+}

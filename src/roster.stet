@@ -1,14 +1,20 @@
 // Loads and saves students' records. No other module can name their tables.
+import error
 import format
 import json { Json }
 import sql { Row }
+import time { Date }
 import server/db { Page, Tx }
+import server/db_group
 import server/row
 import server/tables
-import ./record { Student }
+import ./record { Class, Record, Refusal, Student }
 
 pub type Students {}
 Students is tables.Shared { name = "student" }
+
+type Attendance {}
+Attendance is tables.Shared { name = "attendance" }
 
 pub data Entry is Json, Row { id: Int, student: format.Flat<Student> }
 
@@ -27,4 +33,58 @@ pub fn remove(edit tx: Tx, id: Int) {
 
 pub fn page(edit tx: Tx, wanted: db.PageRequest) -> Page<Entry> {
   tx.page<Entry>(Students.rows(), "id", wanted)
+}
+
+data Stored<T> { id: Int, value: T }
+Stored<T: Row> is Row
+
+fn by_id<T: Copy + Owned>(rows: [Stored<T>]) -> Map<Int, T> {
+  Map.of(rows, row => (row.id, row.value))
+}
+
+// Loads a whole record, with each of its parts in the order of their dates.
+pub fn load(edit tx: Tx, id: Int) -> Record {
+  Record {
+    student: error.found(tx.one<Student>("select * from {Students.rows()} where id = {id}")),
+    classes: by_id(
+      tx.all<Stored<Class>>(
+        "select * from {Attendance.rows()} where student_id = {id} order by day, starts_at"
+      )
+    ),
+  }
+}
+
+// Makes one change to a student's record, and returns the record as it's then saved.
+pub fn update(edit tx: Tx, id: Int, change: pure fn(edit Record) fails Refusal) -> Record {
+  key = db_group.key(["{id}"])
+  (_, saved) = db_group.update(
+    edit tx,
+    key,
+    unloaded(),
+    declare_tables,
+    Record.is_valid,
+    record => { keep_rules(edit record, change) },
+  ) catch Refusal(refusal) {
+    fail error.new(refusal.status, "{refusal.message}", code: "{refusal}")
+  }
+
+  saved
+}
+
+// This is proved for each change that the program makes, including any that's added later.
+fn keep_rules(edit record: Record, change: pure fn(edit Record) fails Refusal) {
+  claim if succeeds and (old record).is_valid() { record.is_valid() }
+
+  change(edit record)
+}
+
+fn declare_tables(edit record: Record, edit group: db_group.Tables) {
+  group.required_row("student (id)", edit record.student)
+  group.rows("attendance (student_id, id)", edit record.classes)
+}
+
+// What a record is loaded into. No change sees it, since a missing student gets 404.
+fn unloaded() -> Record {
+  day = Date { year: 1900, month: 1, day: 1 }
+  Record { student: Student { name: "-", born_on: day, started_on: day, first_level: 0 } }
 }

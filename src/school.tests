@@ -65,3 +65,10 @@ pub fn enrolled(head: TestClient, student: Str) -> Text {
   expect added.status() == 201
   "/students/{added.int_at("id")}"
 }
+
+pub fn attend(client: TestClient, student: Str, day: Str, starts_at: Str = "18:00") -> Reply {
+  client.post(
+    "{student}/classes",
+    json.object().put("day", day).put("starts_at", starts_at).finish(),
+  )
+}

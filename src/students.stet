@@ -1,19 +1,25 @@
 // The routes for students and their records.
 import error
+import format { Flat }
 import json { Json }
+import maps
 import server/db { Page, Tx }
 import server/http { Created, SignedIn, Staff }
 import server/owned
 import server/verbs { Verbs }
 import ./dates
 import ./ranks
-import ./record { Student }
+import ./record { Class, Student }
 import ./roster
 
 pub fn add_routes(edit router: http.Router<Text>) {
   router.query("GET /students", list_students)
   router.change("POST /students", enroll)
+  router.query("GET /students/:id", show_student)
+  router.change("PUT /students/:id", correct_student)
   router.change("DELETE /students/:id", remove_student)
+  router.change("POST /students/:id/classes", add_class)
+  router.change("DELETE /students/:id/classes/:class_id", remove_class)
 }
 
 data Added is Json { id: Int }
@@ -27,6 +33,11 @@ fn enroll(_: Staff<Text>, edit tx: Tx, student: Student) -> Created<Added> {
   Created(Added { id: roster.add(edit tx, student) })
 }
 
+fn correct_student(_: Staff<Text>, edit tx: Tx, id: Int, student: Student) {
+  check_details(edit tx, student)
+  _ = roster.update(edit tx, id, record => record.correct(student))
+}
+
 fn check_details(edit tx: Tx, student: Student) {
   error.check(student.born_on <= student.started_on, "A student can't start before they're born.")
   dates.check_begun(student.started_on)
@@ -34,3 +45,26 @@ fn check_details(edit tx: Tx, student: Student) {
 }
 
 fn remove_student(_: Staff<Text>, edit tx: Tx, id: Int) { roster.remove(edit tx, id) }
+
+data Item<T> { id: Int, value: Flat<T> }
+
+fn items<T: Copy + Owned>(rows: Map<Int, T>) -> List<Item<T>> {
+  rows.map((id, value) => Item { id, value: Flat(value) })
+}
+
+data ShownRecord is Json { id: Int, student: Flat<Student>, classes: List<Item<Class>> }
+
+fn show_student(_: SignedIn<Text>, edit tx: Tx, id: Int) -> ShownRecord {
+  loaded = roster.load(edit tx, id)
+  ShownRecord { id, student: Flat(loaded.student), classes: items(loaded.classes) }
+}
+
+fn add_class(_: SignedIn<Text>, edit tx: Tx, id: Int, class: Class) -> Created<Added> {
+  dates.check_begun(class.day)
+  saved = roster.update(edit tx, id, record => record.attend(class))
+  Created(Added { id: maps.last_key(saved.classes) })
+}
+
+fn remove_class(_: SignedIn<Text>, edit tx: Tx, id: Int, class_id: Int) {
+  _ = roster.update(edit tx, id, record => record.remove_class(class_id))
+}

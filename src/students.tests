@@ -1,6 +1,7 @@
 import keys
+import tasks
 import server/scenarios { Reply }
-import ./school { details, enrolled, hire, open_school, school_keys, with_server }
+import ./school { attend, details, enrolled, hire, open_school, school_keys, with_server }
 
 with scenarios
 with keys.Keys, KeyChecks = school_keys()
@@ -42,5 +43,55 @@ test "a retry doesn't enroll a student twice, even if a reply is lost" {
     _ = simulate(only: [:lost_reply], () => head.post("/students", details("Kim")))
     expect head.post("/students", details("Kim")).status() == 201
     expect head.get("/students").int_at("items.size") == 1
+  })
+}
+
+test "a class is recorded once, and can be taken back" {
+  with_server(() => {
+    head = open_school()
+    (ana, kim, lee) =
+      (hire(head, "ana"), enrolled(head, details("Kim")), enrolled(head, details("Lee")))
+    evening = attend(ana, kim, "2026-02-01", "18:00").int_at("id")
+    expect attend(ana, kim, "2026-02-01", "09:30").status() == 201
+    expect is_refused(attend(ana, kim, "2026-02-01", "18:00:00"), 409, "already_recorded")
+    expect ana.get(kim).int_at("classes.1.id") == evening
+
+    expect ana.delete("{lee}/classes/{evening}").status() == 404
+    expect ana.delete("{kim}/classes/{evening}").status() == 204
+    expect ana.get(kim).int_at("classes.size") == 1
+  })
+}
+
+test "a class has to be between the student's start and today" {
+  with_server(() => {
+    head = open_school()
+    kim = enrolled(head, details("Kim"))
+    expect is_refused(attend(head, kim, "2025-12-31"), 409, "before_start")
+    expect is_refused(attend(head, kim, "2027-03-02"), 400, "in_the_future")
+    expect attend(head, kim, "2026-01-01").status() == 201
+    expect attend(head, kim, "2027-03-01").status() == 201
+    expect attend(head, "/students/99", "2027-03-01").status() == 404
+  })
+}
+
+test "when instructors take the roll at once, each class is recorded once" {
+  with_server(() => {
+    head = open_school()
+    (staff, kim) = ([hire(head, "ana"), hire(head, "bo")], enrolled(head, details("Kim")))
+    days = ["2026-02-01", "2026-02-02"]
+    statuses = tasks.map_index(4, i => attend(staff[i % 2], kim, days[i / 2]).status())
+    expect statuses.sorted() == [201, 201, 409, 409]
+    expect head.get(kim).int_at("classes.size") == 2
+  })
+}
+
+test "a student's details can be corrected, if they still fit the record" {
+  with_server(() => {
+    head = open_school()
+    kim = enrolled(head, details("Kym"))
+    _ = attend(head, kim, "2026-02-01")
+    expect is_refused(head.put(kim, details("Kim", started_on: "2026-02-02")), 409, "before_start")
+    expect head.put(kim, details("Kim", started_on: "2026-02-01")).status() == 204
+    expect head.get(kim).text_at("name") == "Kim"
   })
 }
