@@ -43,5 +43,16 @@ pub Migrations is db.Schema {
           constraint attended_once unique (student_id, day, starts_at))
         """,
     ),
+    db.step(
+      "create_suspension",
+      """
+        create table suspension (
+          id bigserial primary key,
+          student_id bigint not null references student on delete cascade,
+          first_day date not null,
+          last_day date check (last_day >= first_day));
+        create index suspension_by_student on suspension (student_id)
+        """,
+    ),
   ]
 }

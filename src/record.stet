@@ -5,6 +5,7 @@ import sql { Row }
 import time { TimeOfDay }
 import ./dates { Day }
 import ./ranks { Level }
+import ./suspension { Suspension }
 
 pub type Name = Text where not it.is_blank() and it.char_count() <= 200
 
@@ -15,10 +16,15 @@ pub data Student is Json, Row { name: Name, born_on: Day, started_on: Day, first
 pub data Class is Json, Row { day: Day, starts_at: TimeOfDay }
 
 // Each Map's keys are its rows' ids.
-pub data Record { student: Student, classes: Map<Int, Class> = Map() }
+pub data Record {
+  student: Student,
+  classes: Map<Int, Class> = Map(),
+  suspensions: Map<Int, Suspension> = Map(),
+}
 
-// A change loads the whole record, so this bounds its cost. It's a class a day for over 50 years.
-const max_classes = 20_000
+// A change loads the whole record, so these bound its cost.
+const max_classes = 20_000  // That's a class a day for over 50 years.
+const max_suspensions = 500
 
 pub table Refusal  | status: u16 | message: Literal {
   not_found        | 404         | "That isn't in the student's record."
@@ -28,8 +34,11 @@ pub table Refusal  | status: u16 | message: Literal {
 }
 
 // What's true of every saved record.
-pub fn Record.is_valid(self) -> Bool {
-  @classes.all((_, class) => @student.has_started_by(class.day))
+pub fn Record.is_valid(self) -> Bool { @follows_start_of(@student) }
+
+fn Record.follows_start_of(self, student: Student) -> Bool {
+  @classes.all((_, class) => student.has_started_by(class.day))
+    and @suspensions.all((_, suspension) => student.has_started_by(suspension.first_day))
 }
 
 fn Student.has_started_by(self, day: Day) -> Bool { @started_on.day_number() <= day.day_number() }
@@ -48,8 +57,29 @@ pub fn Record.remove_class(edit self, id: Int) {
   _ = @classes.swap_remove(id) else fail Refusal.not_found
 }
 
+pub fn Record.suspend(edit self, suspension: Suspension) {
+  @check_suspension(suspension)
+  if @suspensions.size >= max_suspensions { fail Refusal.record_full }
+  maps.add(edit @suspensions, suspension)
+}
+
+// Changes a suspension's dates, as when one that had no end is lifted.
+pub fn Record.amend_suspension(edit self, id: Int, suspension: Suspension) {
+  if not @suspensions.has(id) { fail Refusal.not_found }
+  @check_suspension(suspension)
+  @suspensions[id] = suspension
+}
+
+fn Record.check_suspension(self, suspension: Suspension) {
+  if not @student.has_started_by(suspension.first_day) { fail Refusal.before_start }
+}
+
+pub fn Record.remove_suspension(edit self, id: Int) {
+  _ = @suspensions.swap_remove(id) else fail Refusal.not_found
+}
+
 // Corrects the student's details.
 pub fn Record.correct(edit self, student: Student) {
-  if not @classes.all((_, class) => student.has_started_by(class.day)) { fail Refusal.before_start }
+  if not @follows_start_of(student) { fail Refusal.before_start }
   @student = student
 }

@@ -9,12 +9,16 @@ import server/db_group
 import server/row
 import server/tables
 import ./record { Class, Record, Refusal, Student }
+import ./suspension { Suspension }
 
 pub type Students {}
 Students is tables.Shared { name = "student" }
 
 type Attendance {}
 Attendance is tables.Shared { name = "attendance" }
+
+type Suspensions {}
+Suspensions is tables.Shared { name = "suspension" }
 
 pub data Entry is Json, Row { id: Int, student: format.Flat<Student> }
 
@@ -51,6 +55,11 @@ pub fn load(edit tx: Tx, id: Int) -> Record {
         "select * from {Attendance.rows()} where student_id = {id} order by day, starts_at"
       )
     ),
+    suspensions: by_id(
+      tx.all<Stored<Suspension>>(
+        "select * from {Suspensions.rows()} where student_id = {id} order by first_day, id"
+      )
+    ),
   }
 }
 
@@ -81,6 +90,7 @@ fn keep_rules(edit record: Record, change: pure fn(edit Record) fails Refusal) {
 fn declare_tables(edit record: Record, edit group: db_group.Tables) {
   group.required_row("student (id)", edit record.student)
   group.rows("attendance (student_id, id)", edit record.classes)
+  group.rows("suspension (student_id, id)", edit record.suspensions)
 }
 
 // What a record is loaded into. No change sees it, since a missing student gets 404.

@@ -72,3 +72,12 @@ pub fn attend(client: TestClient, student: Str, day: Str, starts_at: Str = "18:0
     json.object().put("day", day).put("starts_at", starts_at).finish(),
   )
 }
+
+pub fn span(first_day: Str, last_day: Str? = none) -> Text {
+  body = json.object().put("first_day", first_day)
+  if last_day is some(day) { body.put("last_day", day).finish() } else { body.finish() }
+}
+
+pub fn suspended(client: TestClient, student: Str, first_day: Str, last_day: Str? = none) -> Reply {
+  client.post("{student}/suspensions", span(first_day, last_day))
+}

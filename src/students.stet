@@ -11,6 +11,7 @@ import ./dates
 import ./ranks
 import ./record { Class, Student }
 import ./roster
+import ./suspension { Suspension }
 
 pub fn add_routes(edit router: http.Router<Text>) {
   router.query("GET /students", list_students)
@@ -20,6 +21,9 @@ pub fn add_routes(edit router: http.Router<Text>) {
   router.change("DELETE /students/:id", remove_student)
   router.change("POST /students/:id/classes", add_class)
   router.change("DELETE /students/:id/classes/:class_id", remove_class)
+  router.change("POST /students/:id/suspensions", suspend)
+  router.change("PUT /students/:id/suspensions/:suspension_id", amend_suspension)
+  router.change("DELETE /students/:id/suspensions/:suspension_id", remove_suspension)
 }
 
 data Added is Json { id: Int }
@@ -52,11 +56,21 @@ fn items<T: Copy + Owned>(rows: Map<Int, T>) -> List<Item<T>> {
   rows.map((id, value) => Item { id, value: Flat(value) })
 }
 
-data ShownRecord is Json { id: Int, student: Flat<Student>, classes: List<Item<Class>> }
+data ShownRecord is Json {
+  id: Int,
+  student: Flat<Student>,
+  classes: List<Item<Class>>,
+  suspensions: List<Item<Suspension>>,
+}
 
 fn show_student(_: SignedIn<Text>, edit tx: Tx, id: Int) -> ShownRecord {
   loaded = roster.load(edit tx, id)
-  ShownRecord { id, student: Flat(loaded.student), classes: items(loaded.classes) }
+  ShownRecord {
+    id,
+    student: Flat(loaded.student),
+    classes: items(loaded.classes),
+    suspensions: items(loaded.suspensions),
+  }
 }
 
 fn add_class(_: SignedIn<Text>, edit tx: Tx, id: Int, class: Class) -> Created<Added> {
@@ -67,4 +81,23 @@ fn add_class(_: SignedIn<Text>, edit tx: Tx, id: Int, class: Class) -> Created<A
 
 fn remove_class(_: SignedIn<Text>, edit tx: Tx, id: Int, class_id: Int) {
   _ = roster.update(edit tx, id, record => record.remove_class(class_id))
+}
+
+fn suspend(_: SignedIn<Text>, edit tx: Tx, id: Int, suspension: Suspension) -> Created<Added> {
+  saved = roster.update(edit tx, id, record => record.suspend(suspension))
+  Created(Added { id: maps.last_key(saved.suspensions) })
+}
+
+fn amend_suspension(
+  _: SignedIn<Text>,
+  edit tx: Tx,
+  id: Int,
+  suspension_id: Int,
+  suspension: Suspension,
+) {
+  _ = roster.update(edit tx, id, record => record.amend_suspension(suspension_id, suspension))
+}
+
+fn remove_suspension(_: SignedIn<Text>, edit tx: Tx, id: Int, suspension_id: Int) {
+  _ = roster.update(edit tx, id, record => record.remove_suspension(suspension_id))
 }

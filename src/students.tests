@@ -1,7 +1,9 @@
 import keys
 import tasks
 import server/scenarios { Reply }
-import ./school { attend, details, enrolled, hire, open_school, school_keys, with_server }
+import ./school {
+  attend, details, enrolled, hire, open_school, school_keys, span, suspended, with_server,
+}
 
 with scenarios
 with keys.Keys, KeyChecks = school_keys()
@@ -93,5 +95,31 @@ test "a student's details can be corrected, if they still fit the record" {
     expect is_refused(head.put(kim, details("Kim", started_on: "2026-02-02")), 409, "before_start")
     expect head.put(kim, details("Kim", started_on: "2026-02-01")).status() == 204
     expect head.get(kim).text_at("name") == "Kim"
+  })
+}
+
+test "a suspension can be open, given an end later, and taken back" {
+  with_server(() => {
+    head = open_school()
+    (ana, kim) = (hire(head, "ana"), enrolled(head, details("Kim")))
+    path = "{kim}/suspensions/{suspended(ana, kim, "2026-03-01").int_at("id")}"
+    expect ana.get(kim).json_at("suspensions.0.last_day") == "null"
+    expect ana.put(path, span("2026-03-01", "2026-03-10")).status() == 204
+    expect ana.get(kim).text_at("suspensions.0.last_day") == "2026-03-10"
+
+    expect ana.delete(path).status() == 204
+    expect ana.put(path, span("2026-03-01")).status() == 404
+    expect ana.get(kim).int_at("suspensions.size") == 0
+  })
+}
+
+test "a suspension lasts at least a day, and can't begin before the student's start" {
+  with_server(() => {
+    head = open_school()
+    kim = enrolled(head, details("Kim"))
+    expect suspended(head, kim, "2026-03-02", "2026-03-01").status() == 400
+    expect is_refused(suspended(head, kim, "2025-12-31", "2026-03-01"), 409, "before_start")
+    expect suspended(head, kim, "2026-03-01", "2026-03-01").status() == 201
+    expect is_refused(head.put(kim, details("Kim", started_on: "2026-03-02")), 409, "before_start")
   })
 }
