@@ -54,5 +54,16 @@ pub Migrations is db.Schema {
         create index suspension_by_student on suspension (student_id)
         """,
     ),
+    db.step(
+      "create_promotion",
+      """
+        create table promotion (
+          id bigserial primary key,
+          student_id bigint not null references student on delete cascade,
+          day date not null,
+          level bigint not null references rank,
+          constraint one_promotion_a_day unique (student_id, day))
+        """,
+    ),
   ]
 }

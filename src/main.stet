@@ -15,7 +15,17 @@ import server/session_sql
 import ./database
 import ./instructors { accounts, head_role }
 import ./ranks
+import ./roster
 import ./students
+
+// Every change to an existing record goes through `roster.update`, which keeps the record's rules.
+claim never uses Db.write except [
+  roster.add,
+  roster.update,
+  roster.remove,
+  ranks.save_rank,
+  ranks.remove_rank,
+]
 
 fn add_routes(edit router: http.Router<Text>) {
   instructors.add_routes(edit router)

@@ -15,11 +15,14 @@ pub data Student is Json, Row { name: Name, born_on: Day, started_on: Day, first
 // A class that the student attended. Its time tells it apart from others on that day.
 pub data Class is Json, Row { day: Day, starts_at: TimeOfDay }
 
+pub data Promotion is Json, Row { day: Day, level: Level }
+
 // Each Map's keys are its rows' ids.
 pub data Record {
   student: Student,
   classes: Map<Int, Class> = Map(),
   suspensions: Map<Int, Suspension> = Map(),
+  promotions: Map<Int, Promotion> = Map(),
 }
 
 // A change loads the whole record, so these bound its cost.
@@ -30,11 +33,22 @@ pub table Refusal  | status: u16 | message: Literal {
   not_found        | 404         | "That isn't in the student's record."
   before_start     | 409         | "That would put something before the student's start."
   already_recorded | 409         | "That class is already recorded for this student."
+  suspended        | 409         | "A promotion can't be dated inside a suspension."
+  out_of_order     | 409         | "Each of a student's ranks has to be higher, and start later, than the last."
   record_full      | 409         | "The student's record has no room for more of those."
 }
 
 // What's true of every saved record.
-pub fn Record.is_valid(self) -> Bool { @follows_start_of(@student) }
+pub fn Record.is_valid(self) -> Bool {
+  @follows_start_of(@student)
+    and @promotions.all((_, promotion) => @student.first_rank().precedes(promotion))
+    and @promotions.all((_, promotion) => not @is_suspended_on(promotion.day))
+    and @promotions.all((id, a) => @promotions.all((other, b) => id == other or a.agrees_with(b)))
+}
+
+pub fn Record.is_suspended_on(self, day: Day) -> Bool {
+  @suspensions.any((_, suspension) => suspension.covers(day))
+}
 
 fn Record.follows_start_of(self, student: Student) -> Bool {
   @classes.all((_, class) => student.has_started_by(class.day))
@@ -42,6 +56,16 @@ fn Record.follows_start_of(self, student: Student) -> Bool {
 }
 
 fn Student.has_started_by(self, day: Day) -> Bool { @started_on.day_number() <= day.day_number() }
+
+fn Student.first_rank(self) -> Promotion { Promotion { day: @started_on, level: @first_level } }
+
+fn Promotion.precedes(self, next: Promotion) -> Bool {
+  @day.day_number() < next.day.day_number() and @level < next.level
+}
+
+fn Promotion.agrees_with(self, other: Promotion) -> Bool {
+  @precedes(other) or other.precedes(self)
+}
 
 pub fn Record.attend(edit self, class: Class) {
   // No class is counted twice.
@@ -72,14 +96,31 @@ pub fn Record.amend_suspension(edit self, id: Int, suspension: Suspension) {
 
 fn Record.check_suspension(self, suspension: Suspension) {
   if not @student.has_started_by(suspension.first_day) { fail Refusal.before_start }
+  if @promotions.any((_, promotion) => suspension.covers(promotion.day)) { fail Refusal.suspended }
 }
 
 pub fn Record.remove_suspension(edit self, id: Int) {
   _ = @suspensions.swap_remove(id) else fail Refusal.not_found
 }
 
+// A promotion that was missed may be added between two others.
+pub fn Record.promote(edit self, promotion: Promotion) {
+  if @is_suspended_on(promotion.day) { fail Refusal.suspended }
+  if not @student.first_rank().precedes(promotion) { fail Refusal.out_of_order }
+  if not @promotions.all((_, other) => promotion.agrees_with(other)) { fail Refusal.out_of_order }
+  maps.add(edit @promotions, promotion)
+}
+
+pub fn Record.remove_promotion(edit self, id: Int) {
+  _ = @promotions.swap_remove(id) else fail Refusal.not_found
+}
+
 // Corrects the student's details.
 pub fn Record.correct(edit self, student: Student) {
   if not @follows_start_of(student) { fail Refusal.before_start }
+  if not @promotions.all((_, promotion) => student.first_rank().precedes(promotion)) {
+    fail Refusal.out_of_order
+  }
+
   @student = student
 }

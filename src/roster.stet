@@ -8,8 +8,8 @@ import server/db { Page, Tx }
 import server/db_group
 import server/row
 import server/tables
-import ./record { Class, Record, Refusal, Student }
-import ./suspension { Suspension }
+import ./record { Class, Promotion, Record, Refusal, Student }
+import ./suspension { Suspension, is_within }
 
 pub type Students {}
 Students is tables.Shared { name = "student" }
@@ -19,6 +19,9 @@ Attendance is tables.Shared { name = "attendance" }
 
 type Suspensions {}
 Suspensions is tables.Shared { name = "suspension" }
+
+type Promotions {}
+Promotions is tables.Shared { name = "promotion" }
 
 pub data Entry is Json, Row { id: Int, student: format.Flat<Student> }
 
@@ -60,6 +63,11 @@ pub fn load(edit tx: Tx, id: Int) -> Record {
         "select * from {Suspensions.rows()} where student_id = {id} order by first_day, id"
       )
     ),
+    promotions: by_id(
+      tx.all<Stored<Promotion>>(
+        "select * from {Promotions.rows()} where student_id = {id} order by day"
+      )
+    ),
   }
 }
 
@@ -72,7 +80,7 @@ pub fn update(edit tx: Tx, id: Int, change: pure fn(edit Record) fails Refusal) 
     unloaded(),
     declare_tables,
     Record.is_valid,
-    record => { keep_rules(edit record, change) },
+    record => keep_rules(edit record, change),
   ) catch Refusal(refusal) {
     fail error.new(refusal.status, "{refusal.message}", code: "{refusal}")
   }
@@ -84,6 +92,15 @@ pub fn update(edit tx: Tx, id: Int, change: pure fn(edit Record) fails Refusal) 
 fn keep_rules(edit record: Record, change: pure fn(edit Record) fails Refusal) {
   claim if succeeds and (old record).is_valid() { record.is_valid() }
 
+  // No promotion is dated inside a suspension, whichever was recorded first.
+  claim if succeeds and (old record).is_valid() {
+    every _, promotion in record.promotions {
+      every _, suspension in record.suspensions {
+        not is_within(suspension, promotion.day.day_number())
+      }
+    }
+  }
+
   change(edit record)
 }
 
@@ -91,6 +108,7 @@ fn declare_tables(edit record: Record, edit group: db_group.Tables) {
   group.required_row("student (id)", edit record.student)
   group.rows("attendance (student_id, id)", edit record.classes)
   group.rows("suspension (student_id, id)", edit record.suspensions)
+  group.rows("promotion (student_id, id)", edit record.promotions)
 }
 
 // What a record is loaded into. No change sees it, since a missing student gets 404.

@@ -81,3 +81,7 @@ pub fn span(first_day: Str, last_day: Str? = none) -> Text {
 pub fn suspended(client: TestClient, student: Str, first_day: Str, last_day: Str? = none) -> Reply {
   client.post("{student}/suspensions", span(first_day, last_day))
 }
+
+pub fn promoted(client: TestClient, student: Str, day: Str, level: Int) -> Reply {
+  client.post("{student}/promotions", json.object().put("day", day).put("level", level).finish())
+}

@@ -9,7 +9,7 @@ import server/owned
 import server/verbs { Verbs }
 import ./dates
 import ./ranks
-import ./record { Class, Student }
+import ./record { Class, Promotion, Student }
 import ./roster
 import ./suspension { Suspension }
 
@@ -24,6 +24,8 @@ pub fn add_routes(edit router: http.Router<Text>) {
   router.change("POST /students/:id/suspensions", suspend)
   router.change("PUT /students/:id/suspensions/:suspension_id", amend_suspension)
   router.change("DELETE /students/:id/suspensions/:suspension_id", remove_suspension)
+  router.change("POST /students/:id/promotions", promote)
+  router.change("DELETE /students/:id/promotions/:promotion_id", remove_promotion)
 }
 
 data Added is Json { id: Int }
@@ -61,6 +63,7 @@ data ShownRecord is Json {
   student: Flat<Student>,
   classes: List<Item<Class>>,
   suspensions: List<Item<Suspension>>,
+  promotions: List<Item<Promotion>>,
 }
 
 fn show_student(_: SignedIn<Text>, edit tx: Tx, id: Int) -> ShownRecord {
@@ -70,6 +73,7 @@ fn show_student(_: SignedIn<Text>, edit tx: Tx, id: Int) -> ShownRecord {
     student: Flat(loaded.student),
     classes: items(loaded.classes),
     suspensions: items(loaded.suspensions),
+    promotions: items(loaded.promotions),
   }
 }
 
@@ -100,4 +104,15 @@ fn amend_suspension(
 
 fn remove_suspension(_: SignedIn<Text>, edit tx: Tx, id: Int, suspension_id: Int) {
   _ = roster.update(edit tx, id, record => record.remove_suspension(suspension_id))
+}
+
+fn promote(_: Staff<Text>, edit tx: Tx, id: Int, promotion: Promotion) -> Created<Added> {
+  dates.check_begun(promotion.day)
+  ranks.check_exists(edit tx, promotion.level)
+  saved = roster.update(edit tx, id, record => record.promote(promotion))
+  Created(Added { id: maps.last_key(saved.promotions) })
+}
+
+fn remove_promotion(_: Staff<Text>, edit tx: Tx, id: Int, promotion_id: Int) {
+  _ = roster.update(edit tx, id, record => record.remove_promotion(promotion_id))
 }

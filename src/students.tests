@@ -2,7 +2,7 @@ import keys
 import tasks
 import server/scenarios { Reply }
 import ./school {
-  attend, details, enrolled, hire, open_school, school_keys, span, suspended, with_server,
+  attend, details, enrolled, hire, open_school, promoted, school_keys, span, suspended, with_server,
 }
 
 with scenarios
@@ -121,5 +121,62 @@ test "a suspension lasts at least a day, and can't begin before the student's st
     expect is_refused(suspended(head, kim, "2025-12-31", "2026-03-01"), 409, "before_start")
     expect suspended(head, kim, "2026-03-01", "2026-03-01").status() == 201
     expect is_refused(head.put(kim, details("Kim", started_on: "2026-03-02")), 409, "before_start")
+  })
+}
+
+test "a promotion can't be dated inside a suspension, whichever comes first" {
+  with_server(() => {
+    head = open_school()
+    kim = enrolled(head, details("Kim"))
+    path = "{kim}/suspensions/{suspended(head, kim, "2026-03-01", "2026-03-10").int_at("id")}"
+    for day in ["2026-03-01", "2026-03-05", "2026-03-10"] {
+      expect is_refused(promoted(head, kim, day, 20), 409, "suspended")
+    }
+
+    expect promoted(head, kim, "2026-02-28", 20).status() == 201
+    expect promoted(head, kim, "2026-03-11", 30).status() == 201
+    expect is_refused(suspended(head, kim, "2026-03-11", "2026-03-11"), 409, "suspended")
+    expect is_refused(head.put(path, span("2026-02-28", "2026-03-10")), 409, "suspended")
+    expect is_refused(head.put(path, span("2026-03-01")), 409, "suspended")
+  })
+}
+
+test "when a promotion and a suspension that clash are sent at once, only one is saved" {
+  with_server(() => {
+    head = open_school()
+    (ana, kim) = (hire(head, "ana"), enrolled(head, details("Kim")))
+    statuses = simulate(only: [], () => tasks.map_index(2, i => {
+      if i == 0 {
+        promoted(head, kim, "2026-03-05", 20).status()
+      } else {
+        suspended(ana, kim, "2026-03-01").status()
+      }
+    }))
+
+    expect statuses.sorted() == [201, 409]
+    saved = head.get(kim)
+    expect saved.int_at("promotions.size") + saved.int_at("suspensions.size") == 1
+  })
+}
+
+test "only the head instructor promotes, and only up the ladder" {
+  with_server(() => {
+    head = open_school()
+    (ana, kim) = (hire(head, "ana"), enrolled(head, details("Kim")))
+    expect promoted(ana, kim, "2026-06-01", 20).status() == 403
+    expect is_refused(promoted(head, kim, "2026-06-01", 25), 400, "no_such_rank")
+    expect is_refused(promoted(head, kim, "2027-03-02", 20), 400, "in_the_future")
+    expect is_refused(promoted(head, kim, "2026-06-01", 10), 409, "out_of_order")
+    expect is_refused(promoted(head, kim, "2026-01-01", 20), 409, "out_of_order")
+
+    green = promoted(head, kim, "2026-12-01", 30).int_at("id")
+    expect is_refused(promoted(head, kim, "2026-12-01", 30), 409, "out_of_order")
+    expect is_refused(promoted(head, kim, "2026-12-02", 20), 409, "out_of_order")
+    expect promoted(head, kim, "2026-06-01", 20).status() == 201
+    expect is_refused(head.put(kim, details("Kim", level: 20)), 409, "out_of_order")
+
+    expect ana.delete("{kim}/promotions/{green}").status() == 403
+    expect head.delete("{kim}/promotions/{green}").status() == 204
+    expect head.get(kim).int_at("promotions.size") == 1
   })
 }

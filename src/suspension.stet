@@ -9,3 +9,18 @@ pub data Suspension { first_day: Day, last_day: Day? = none }
 
 pub Suspension is Json { writes_null = true }
 pub Suspension is Row
+
+pub fn Suspension.covers(self, day: Day) -> Bool {
+  claim result == is_within(self, day.day_number())
+
+  number = day.day_number()
+  if number < @first_day.day_number() { return false }
+  last_day = @last_day else return true
+  number <= last_day.day_number()
+}
+
+// The claims' own definition, where a day is given by its number.
+pub spec fn is_within(suspension: Suspension, day: Int) -> Bool {
+  suspension.first_day.day_number() <= day
+    and (if suspension.last_day is some(last_day) { day <= last_day.day_number() } else { true })
+}
