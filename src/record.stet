@@ -55,9 +55,11 @@ fn Record.follows_start_of(self, student: Student) -> Bool {
     and @suspensions.all((_, suspension) => student.has_started_by(suspension.first_day))
 }
 
-fn Student.has_started_by(self, day: Day) -> Bool { @started_on.day_number() <= day.day_number() }
+pub fn Student.has_started_by(self, day: Day) -> Bool {
+  @started_on.day_number() <= day.day_number()
+}
 
-fn Student.first_rank(self) -> Promotion { Promotion { day: @started_on, level: @first_level } }
+pub fn Student.first_rank(self) -> Promotion { Promotion { day: @started_on, level: @first_level } }
 
 fn Promotion.precedes(self, next: Promotion) -> Bool {
   @day.day_number() < next.day.day_number() and @level < next.level
