@@ -65,5 +65,6 @@ pub Migrations is db.Schema {
           constraint one_promotion_a_day unique (student_id, day))
         """,
     ),
+    db.step("add_rank_rule", "alter table rank add column rule text"),
   ]
 }

@@ -25,6 +25,7 @@ claim never uses Db.write except [
   roster.remove,
   ranks.save_rank,
   ranks.remove_rank,
+  ranks.set_rule,
 ]
 
 fn add_routes(edit router: http.Router<Text>) {

@@ -1,4 +1,4 @@
-// The school's ladder of ranks.
+// The school's ladder of ranks, and their saved rules.
 import error
 import json { Json }
 import sql { Row }
@@ -8,13 +8,18 @@ import server/row
 import server/row_ids { Id }
 import server/tables
 import server/verbs { Verbs }
+import ./rule
 
 // A rank is known by its level, and a higher level is a higher rank. Levels needn't be consecutive.
 pub type Level = Int where 0 <= it <= 1_000
 
 type RankName = Text where not it.is_blank() and it.char_count() <= 100
 
-pub data Rank is Json, Row { level: Id<Ranks>, name: Text }
+type RuleText = Text where it.size <= 2_000
+
+// `rule` says when someone who holds this rank is ready to leave it. It's kept as it was written.
+pub data Rank is Row { level: Id<Ranks>, name: Text, rule: Text? }
+pub Rank is Json { writes_null = true }
 
 pub type Ranks {}
 Ranks is tables.Shared { name = "rank" }
@@ -39,6 +44,8 @@ pub fn add_routes(edit router: http.Router<Text>) {
   router.query("GET /ranks", list_ranks)
   router.change("PUT /ranks/:level", save_rank)
   router.change("DELETE /ranks/:level", remove_rank)
+  router.change("PUT /ranks/:level/rule", save_rule)
+  router.change("DELETE /ranks/:level/rule", remove_rule)
 }
 
 data Ladder is Json { items: List<Rank> }
@@ -58,4 +65,21 @@ fn save_rank(_: Staff<Text>, edit tx: Tx, level: Level, sent: SentRank) -> Rank 
 // A foreign key refuses this with 409 if the rank is in a student's record.
 fn remove_rank(_: Staff<Text>, edit tx: Tx, level: Level) {
   tx.must_change("delete from {Ranks.rows()} where level = {level}")
+}
+
+data SentRule is Json { rule: RuleText }
+
+fn save_rule(_: Staff<Text>, edit tx: Tx, level: Level, sent: SentRule) -> Rank {
+  _ = rule.parse(sent.rule)
+  set_rule(edit tx, level, sent.rule)
+}
+
+fn remove_rule(_: Staff<Text>, edit tx: Tx, level: Level) { _ = set_rule(edit tx, level, none) }
+
+fn set_rule(edit tx: Tx, level: Level, text: Str?) -> Rank {
+  error.found(
+    tx.execute_one<Rank>(
+      "update {Ranks.rows()} set rule = {text} where level = {level} returning *"
+    )
+  )
 }

@@ -1,6 +1,6 @@
 import keys
 import server/scenarios
-import ./school { hire, school_keys, signed_in, with_server }
+import ./school { hire, open_school, put_rule, school_keys, signed_in, with_server }
 
 with scenarios
 with keys.Keys, KeyChecks = school_keys()
@@ -29,5 +29,23 @@ test "a rank needs a name of its own" {
     expect head.put("/ranks/10", `{"name": "White"}`).status() == 200
     expect head.put("/ranks/20", `{"name": "White"}`).status() == 409
     expect head.put("/ranks/20", `{"name": " "}`).status() == 400
+  })
+}
+
+test "a rule is kept until the head instructor replaces it with a valid one, or removes it" {
+  with_server(() => {
+    head = open_school()
+    ana = hire(head, "ana")
+    expect put_rule(head, 10, "classes >= 48").status() == 200
+    expect put_rule(head, 11, "classes >= 48").status() == 404
+    expect put_rule(ana, 10, "true").status() == 403
+      and ana.delete("/ranks/10/rule").status() == 403
+
+    misspelled = put_rule(head, 10, "clases >= 40")
+    expect misspelled.status() == 400 and misspelled.contains("months_in_grade")
+    expect head.put("/ranks/10", `{"name": "Novice"}`).text_at("rule") == "classes >= 48"
+
+    expect head.delete("/ranks/10/rule").status() == 204
+    expect ana.get("/ranks").json_at("items.0.rule") == "null"
   })
 }

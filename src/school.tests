@@ -85,3 +85,7 @@ pub fn suspended(client: TestClient, student: Str, first_day: Str, last_day: Str
 pub fn promoted(client: TestClient, student: Str, day: Str, level: Int) -> Reply {
   client.post("{student}/promotions", json.object().put("day", day).put("level", level).finish())
 }
+
+pub fn put_rule(client: TestClient, level: Int, rule: Str) -> Reply {
+  client.put("/ranks/{level}/rule", json.object().put("rule", rule).finish())
+}

@@ -9,6 +9,17 @@ import ./suspension { days_served, free_days }
 // What a rank's rule is tested against.
 pub data Figures is Json { classes: Int, days_in_grade: Int, months_in_grade: Int, age: Int }
 
+pub type Figure = classes | days_in_grade | months_in_grade | age
+
+pub fn Figures.get(self, figure: Figure) -> Int {
+  match figure {
+    :classes => @classes
+    :days_in_grade => @days_in_grade
+    :months_in_grade => @months_in_grade
+    :age => @age
+  }
+}
+
 pub data Standing is Json { level: Level, since: Day, suspended: Bool, figures: Figures }
 
 // Returns none if the student hadn't started by that day. Whatever is dated later is left out.
