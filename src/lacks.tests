@@ -1,0 +1,66 @@
+import random
+import ./rule
+
+const kim = Figures { classes: 45, days_in_grade: 170, months_in_grade: 5, age: 11 }
+
+fn kim_lacks(text: Str) -> List<Text> {
+  in_words(unmet(rule.parse(text).condition, kim) else return [], kim)
+}
+
+test "only what's missing is listed, with how much" {
+  expect kim_lacks("classes >= 48 and months_in_grade >= 6 and age >= 12") == [
+    "3 more classes (has 45 of 48)",
+    "1 more month in grade (has 5 of 6)",
+    "age 12 or over (is 11)",
+  ]
+  expect kim_lacks("classes > 45 and age >= 8") == ["1 more class (has 45 of 46)"]
+  expect kim_lacks("180 <= days_in_grade") == ["10 more days in grade (has 170 of 180)"]
+  expect kim_lacks("classes >= 45").is_empty()
+}
+
+test "choices, upper limits and negations are explained" {
+  expect kim_lacks("classes >= 60 or (age >= 16 and classes >= 50)") == [
+    "either 15 more classes (has 45 of 60) or [age 16 or over (is 11) and 5 more classes (has 45 of 50)]",
+  ]
+  expect kim_lacks("not (age > 10 or classes < 46)")
+    == ["age 10 or under (is 11)", "1 more class (has 45 of 46)"]
+  expect kim_lacks("classes = 40") == ["at most 40 classes (has 45)"]
+  expect kim_lacks("false") == ["a rule that can be met"]
+}
+
+// Its numbers are small, so that figures often land exactly on a limit.
+fn random_rule(edit rng: random.Rng, depth: Int) -> Text {
+  figure = Figure.all[rng.below(4)].name
+  sign = ["=", "!=", "<", "<=", ">", ">="][rng.below(6)]
+  (a, b) = (rng.below(4), rng.below(4))
+  match rng.below(if depth == 0 { 5 } else { 12 }) {
+    0 => "{figure} {sign} {a}"
+    1 => "{a} {sign} {figure}"
+    2 => "{figure} in ({a}, {b})"
+    3 => "{figure} not in ({a}, {b})"
+    4 => "{a < 2}"
+    5 | 6 => "not ({random_rule(edit rng, depth - 1)})"
+    7..=9 => "({random_rule(edit rng, depth - 1)} and {random_rule(edit rng, depth - 1)})"
+    else => "({random_rule(edit rng, depth - 1)} or {random_rule(edit rng, depth - 1)})"
+  }
+}
+
+test "a student lacks nothing exactly when the filter itself passes" (seed: u32) {
+  var rng = random.new(seed)
+  parsed = rule.parse(random_rule(edit rng, 3))
+  for _ in 0..20 {
+    figures = Figures {
+      classes: rng.below(5),
+      days_in_grade: rng.below(5),
+      months_in_grade: rng.below(5),
+      age: rng.below(5),
+    }
+
+    lacking = unmet(parsed.condition, figures)
+    expect (lacking is none) == parsed.passes(figures)
+    if lacking is some(left) {
+      expect not in_words(left, figures).is_empty()
+      expect unmet(left, figures) == some(left)  // Nothing that's listed has been met.
+    }
+  }
+}
