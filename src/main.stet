@@ -13,6 +13,7 @@ import server/members_sql
 import server/session
 import server/session_sql
 import ./database
+import ./eligibility
 import ./instructors { accounts, head_role }
 import ./ranks
 import ./roster
@@ -32,6 +33,7 @@ fn add_routes(edit router: http.Router<Text>) {
   instructors.add_routes(edit router)
   ranks.add_routes(edit router)
   students.add_routes(edit router)
+  eligibility.add_routes(edit router)
   router.health("/healthz", () => true)
 }
 

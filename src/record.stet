@@ -50,6 +50,13 @@ pub fn Record.is_suspended_on(self, day: Day) -> Bool {
   @suspensions.any((_, suspension) => suspension.covers(day))
 }
 
+// Returns the latest promotion that's dated on or before this day.
+pub fn Record.last_promotion(self, day: Day) -> Promotion? {
+  @promotions.values()
+    .filter(promotion => promotion.day.day_number() <= day.day_number())
+    .max_by(promotion => promotion.day.day_number())
+}
+
 fn Record.follows_start_of(self, student: Student) -> Bool {
   @classes.all((_, class) => student.has_started_by(class.day))
     and @suspensions.all((_, suspension) => student.has_started_by(suspension.first_day))

@@ -8,6 +8,7 @@ import server/db { Page, Tx }
 import server/db_group
 import server/row
 import server/tables
+import ./dates { Day }
 import ./record { Class, Promotion, Record, Refusal, Student }
 import ./suspension { Suspension, is_within }
 
@@ -70,6 +71,44 @@ pub fn load(edit tx: Tx, id: Int) -> Record {
     ),
   }
 }
+
+const students_per_batch = 50
+
+// Calls `visit` with each student's id and record. To save loading years of attendance, a record
+// has only the classes from the student's last promotion up to `day`, so it's only good for that
+// day.
+pub fn each_for_grading(edit tx: Tx, day: Day, visit: fn(Int, Record)) {
+  students = tx.all<Stored<Student>>("select * from {Students.rows()} order by id")
+  for batch in students.chunks(students_per_batch) {
+    var records = Map.of(batch, row => (row.id, Record { student: row.value }))
+    ids = records.keys()
+    for row in tx.all<Part<Promotion>>(
+      "select * from {Promotions.rows()} where student_id = any({ids})"
+    ) {
+      records[row.student_id].promotions[row.id] = row.value
+    }
+
+    for row in tx.all<Part<Suspension>>(
+      "select * from {Suspensions.rows()} where student_id = any({ids})"
+    ) {
+      records[row.student_id].suspensions[row.id] = row.value
+    }
+
+    since =
+      records.map((_, record) => (record.last_promotion(day) else record.student.first_rank()).day)
+    classes = tx.all<Part<Class>>("""
+      select attendance.* from unnest({ids}::bigint[], {since}::date[]) as wanted (student_id, since)
+      join {Attendance.rows()} on attendance.student_id = wanted.student_id
+      where attendance.day between wanted.since and {day}
+      """)
+    for row in classes { records[row.student_id].classes[row.id] = row.value }
+
+    for id, record in records { visit(id, record) }
+  }
+}
+
+data Part<T> { student_id: Int, id: Int, value: T }
+Part<T: Row> is Row
 
 // Makes one change to a student's record, and returns the record as it's then saved.
 pub fn update(edit tx: Tx, id: Int, change: pure fn(edit Record) fails Refusal) -> Record {

@@ -16,6 +16,11 @@ pub fn parse(text: Str) -> Rule {
   Rule { filter, condition: condition.from_filter(filter) }
 }
 
+// A saved rule that can't be read is the server's fault, and not the caller's.
+pub fn parse_saved(text: Str) -> Rule {
+  parse(text) catch e { fail error.other("a saved rule can't be read: {e}") }
+}
+
 pub fn Rule.passes(self, figures: Figures) -> Bool {
   claim some(result) == @filter.matches(as_fields(figures))
 

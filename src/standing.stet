@@ -46,7 +46,7 @@ pub fn standing_on(record: Record, day: Day) -> Standing? {
   }
 
   if not record.student.has_started_by(day) { return none }
-  promotion = last_promotion(record, day)
+  promotion = record.last_promotion(day)
   rank = promotion else record.student.first_rank()
 
   // A class on the day of a promotion, such as the grading itself, belongs to the rank before.
@@ -65,12 +65,6 @@ pub fn standing_on(record: Record, day: Day) -> Standing? {
       age: age_on(record.student.born_on, day),
     },
   }
-}
-
-fn last_promotion(record: Record, day: Day) -> Promotion? {
-  record.promotions.values()
-    .filter(promotion => promotion.day.day_number() <= day.day_number())
-    .max_by(promotion => promotion.day.day_number())
 }
 
 // The calendar months that these days would have filled, if they had run on from `since` unbroken.

@@ -1,0 +1,58 @@
+// The list that's drawn up before a grading.
+import format { Flat }
+import json { Json }
+import unicode
+import server/db { Tx }
+import server/http { SignedIn }
+import server/verbs { Verbs }
+import ./dates { Day }
+import ./ranks { Level }
+import ./roster
+import ./rule { Rule }
+import ./standing { Standing }
+import ./verdict { Status }
+
+pub fn add_routes(edit router: http.Router<Text>) { router.query("GET /eligibility", show_list) }
+
+data Grading is http.Query { date: Day }
+
+data Line {
+  id: Int,
+  name: Text,
+  rank: Text,
+  status: Status,
+  lacks: List<Text>,
+  standing: Flat<Standing>,
+}
+
+data Listing is Json { date: Day, students: List<Line> }
+
+fn show_list(_: SignedIn<Text>, edit tx: Tx, grading: Grading) -> Listing {
+  Listing { date: grading.date, students: draw_up(edit tx, grading) }
+}
+
+// Returns a line for each student who had started by the date, by status, then rank, then name.
+fn draw_up(edit tx: Tx, grading: Grading) -> List<Line> {
+  var rank_names = Map<Level, Text>(), rules = Map<Level, Rule>(), lines = List<Line>()
+  for rank in ranks.ladder(edit tx) {
+    rank_names[rank.level.value] = rank.name
+    if rank.rule is some(text) { rules[rank.level.value] = rule.parse_saved(text) }
+  }
+
+  roster.each_for_grading(edit tx, grading.date, (id, record) => {
+    found = verdict.judge(record, rules, grading.date) else return
+    rank = rank_names.get(found.standing.level) else panic("a foreign key keeps a student's rank")
+    lines.push(Line {
+      id,
+      name: record.student.name,
+      rank,
+      status: found.status,
+      lacks: found.lacks,
+      standing: Flat(found.standing),
+    })
+  })
+
+  lines.sorted_by(
+    line => (Int(line.status), line.standing.value.level, unicode.name_key(line.name), line.id)
+  )
+}

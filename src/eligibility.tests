@@ -1,0 +1,104 @@
+import keys
+import server/scenarios { TestClient, kill, start }
+import ./school {
+  attend, details, enrolled, open_school, promoted, put_rule, school_keys, suspended, with_server,
+}
+
+with scenarios
+with keys.Keys, KeyChecks = school_keys()
+
+// Returns each line as "name rank status".
+fn summary(client: TestClient, query: Str) -> List<Text> {
+  listed = client.get("/eligibility?{query}")
+  expect listed.status() == 200
+  List.filled_by(listed.int_at("students.size"), i => {
+    ["name", "rank", "status"].map(field => listed.text_at("students.{i}.{field}")).join(" ")
+  })
+}
+
+test "overlapping suspensions put eligibility off by just the days that they cover" {
+  with_server(() => {
+    head = open_school()
+    _ = put_rule(head, 10, "classes >= 2 and months_in_grade >= 6 and age >= 12")
+    kim = enrolled(head, details("Kim"))
+    for day in ["2026-01-01", "2026-04-01"] { _ = attend(head, kim, day) }
+    expect summary(head, "date=2026-07-01") == ["Kim White eligible"]
+
+    _ = suspended(head, kim, "2026-02-01", "2026-03-10")
+    _ = suspended(head, kim, "2026-03-01", "2026-03-22")
+    kill()
+    start([])
+    expect summary(head, "date=2026-07-01") == ["Kim White not_yet"]
+    expect summary(head, "date=2026-08-20") == ["Kim White eligible"]
+
+    listed = head.get("/eligibility?date=2026-08-19")
+    expect listed.int_at("students.0.figures.days_in_grade") == 180
+    expect listed.json_at("students.0.lacks") == `["1 more month in grade (has 5 of 6)"]`
+  })
+}
+
+test "a promotion starts the student again under the next rank's rule" {
+  with_server(() => {
+    head = open_school()
+    _ = (
+      put_rule(head, 10, "classes >= 1"),
+      put_rule(head, 20, "classes >= 1 and days_in_grade >= 90"),
+    )
+    kim = enrolled(head, details("Kim"))
+    for day in ["2026-02-01", "2026-06-01", "2026-08-30"] { _ = attend(head, kim, day) }
+    promotion = promoted(head, kim, "2026-06-01", 20).int_at("id")
+
+    expect summary(head, "date=2025-12-31").is_empty()
+    expect summary(head, "date=2026-05-31") == ["Kim White eligible"]
+    expect summary(head, "date=2026-08-30") == ["Kim Yellow eligible"]
+    expect head.get("/eligibility?date=2026-06-01").json_at("students.0.lacks")
+      == `["1 more class (has 0 of 1)","90 more days in grade (has 0 of 90)"]`
+
+    _ = head.delete("{kim}/promotions/{promotion}")
+    expect head.get("/eligibility?date=2026-08-30").int_at("students.0.figures.classes") == 3
+  })
+}
+
+test "the list follows the rule that's saved now, and marks a student who is suspended" {
+  with_server(() => {
+    head = open_school()
+    _ = suspended(head, enrolled(head, details("Kim")), "2026-06-01")
+    expect summary(head, "date=2026-07-01") == ["Kim White no_rule"]
+    _ = put_rule(head, 10, "age >= 21")
+    expect summary(head, "date=2026-07-01") == ["Kim White not_yet"]
+    _ = put_rule(head, 10, "age >= 16")
+    expect summary(head, "date=2026-07-01") == ["Kim White eligible"]
+    expect head.get("/eligibility?date=2026-07-01").json_at("students.0.suspended") == "true"
+    expect head.get("/eligibility?date=2026-05-31").json_at("students.0.suspended") == "false"
+  })
+}
+
+test "the list is in order of status, rank and name" {
+  with_server(() => {
+    head = open_school()
+    for level in [10, 20] { _ = put_rule(head, level, "age >= 12") }
+    for student in [
+      details("Al", level: 30),
+      details("Bo", born_on: "2020-01-01"),
+      details("Cy", level: 20),
+      details("Eve"),
+      details("di"),
+    ] {
+      _ = enrolled(head, student)
+    }
+
+    expect summary(head, "date=2026-07-01") == [
+      "di White eligible", "Eve White eligible", "Cy Yellow eligible", "Bo White not_yet",
+      "Al Green no_rule",
+    ]
+  })
+}
+
+test "the grading date has to be given, and be a real one" {
+  with_server(() => {
+    head = open_school()
+    for query in ["", "date=", "date=2026-02-30", "date=9999-12-31"] {
+      expect head.get("/eligibility?{query}").status() == 400
+    }
+  })
+}
