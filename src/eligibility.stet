@@ -9,12 +9,16 @@ import ./dates { Day }
 import ./ranks { Level }
 import ./roster
 import ./rule { Rule }
-import ./standing { Standing }
+import ./standing { Margin, MarginClasses, MarginDays, Standing }
 import ./verdict { Status }
 
 pub fn add_routes(edit router: http.Router<Text>) { router.query("GET /eligibility", show_list) }
 
-data Grading is http.Query { date: Day }
+data Grading is http.Query {
+  date: Day,
+  close_classes: MarginClasses = 5,
+  close_days: MarginDays = 30,
+}
 
 data Line {
   id: Int,
@@ -39,8 +43,9 @@ fn draw_up(edit tx: Tx, grading: Grading) -> List<Line> {
     if rank.rule is some(text) { rules[rank.level.value] = rule.parse_saved(text) }
   }
 
+  margin = Margin { classes: grading.close_classes, days: grading.close_days }
   roster.each_for_grading(edit tx, grading.date, (id, record) => {
-    found = verdict.judge(record, rules, grading.date) else return
+    found = verdict.judge(record, rules, grading.date, margin) else return
     rank = rank_names.get(found.standing.level) else panic("a foreign key keeps a student's rank")
     lines.push(Line {
       id,

@@ -102,3 +102,33 @@ test "the grading date has to be given, and be a real one" {
     }
   })
 }
+
+test "a student is close if 5 more classes and 30 more days would make up all that they lack" {
+  with_server(() => {
+    head = open_school()
+    _ = enrolled(head, details("Kim", born_on: "2014-07-01"))
+
+    // On June 1 she has no classes, and is 30 days from six months in grade and from turning 12.
+    for (text, query, status) in [
+      ("classes >= 5", "date=2026-06-01", "close"),
+      ("classes >= 6", "date=2026-06-01", "not_yet"),
+      ("classes >= 6", "date=2026-06-01&close_classes=6", "close"),
+      ("days_in_grade >= 181", "date=2026-06-01", "close"),
+      ("days_in_grade >= 182", "date=2026-06-01", "not_yet"),
+      ("months_in_grade >= 6", "date=2026-06-01", "close"),
+      ("months_in_grade >= 6", "date=2026-05-31", "not_yet"),
+      ("age >= 12", "date=2026-06-01", "close"),
+      ("age >= 12", "date=2026-06-01&close_days=29", "not_yet"),
+      ("classes >= 1 and age >= 13", "date=2026-06-01", "not_yet"),
+      ("classes >= 1 or age >= 13", "date=2026-06-01", "close"),
+      ("classes >= 1 and age < 12", "date=2026-06-01", "close"),
+      ("age < 11", "date=2026-06-01", "not_yet"),
+      ("classes >= 1", "date=2999-12-31&close_days=3660", "close"),
+    ] {
+      _ = put_rule(head, 10, text)
+      expect summary(head, query) == ["Kim White {status}"]
+    }
+
+    expect head.get("/eligibility?date=2026-06-01&close_days=-1").status() == 400
+  })
+}

@@ -67,6 +67,23 @@ pub fn standing_on(record: Record, day: Day) -> Standing? {
   }
 }
 
+pub type MarginClasses = Int where 0 <= it <= 1_000
+pub type MarginDays = Int where 0 <= it <= 3_660
+
+// How far short a student may be, and still be close.
+pub data Margin { classes: MarginClasses, days: MarginDays }
+
+// Returns the figures that the student would have after that many more classes and days.
+pub fn Standing.figures_after(self, margin: Margin, born_on: Day, day: Day) -> Figures {
+  days_in_grade = @figures.days_in_grade + margin.days
+  Figures {
+    classes: @figures.classes + margin.classes,
+    days_in_grade,
+    months_in_grade: whole_months(@since, days_in_grade),
+    age: age_on(born_on, days_after(day, margin.days)),
+  }
+}
+
 // The calendar months that these days would have filled, if they had run on from `since` unbroken.
 fn whole_months(since: Date, days: Int) -> Int { since.months_until(days_after(since, days)) }
 

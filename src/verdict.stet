@@ -4,15 +4,15 @@ import ./lacks
 import ./ranks { Level }
 import ./record { Record }
 import ./rule { Rule }
-import ./standing { Standing, standing_on }
+import ./standing { Margin, Standing, standing_on }
 
 // In the order that they're listed.
-pub type Status = eligible | not_yet | no_rule
+pub type Status = eligible | close | not_yet | no_rule
 
 pub data Verdict { standing: Standing, status: Status, lacks: List<Text> = [] }
 
 // `rules` has the rule of each rank that has one. Returns none if the student hadn't started.
-pub fn judge(record: Record, rules: Map<Level, Rule>, day: Day) -> Verdict? {
+pub fn judge(record: Record, rules: Map<Level, Rule>, day: Day, margin: Margin) -> Verdict? {
   claim result?.standing == standing_on(record, day)
 
   // Eligible exactly when the rule of their own rank passes on their figures for that day.
@@ -28,5 +28,9 @@ pub fn judge(record: Record, rules: Map<Level, Rule>, day: Day) -> Verdict? {
 
   lacking = lacks.unmet(rule.condition, standing.figures)
     else panic("a rule's condition means what its filter does")
-  Verdict { standing, status: :not_yet, lacks: lacks.in_words(lacking, standing.figures) }
+
+  // Only what's lacking now is tried again, so a birthday that's coming can't count against them.
+  soon = standing.figures_after(margin, record.student.born_on, day)
+  status: Status = if lacks.unmet(lacking, soon) is none { :close } else { :not_yet }
+  Verdict { standing, status, lacks: lacks.in_words(lacking, standing.figures) }
 }
