@@ -1,9 +1,11 @@
 // The list that's drawn up before a grading.
+import csv
 import format { Flat }
 import json { Json }
 import unicode
 import server/db { Tx }
 import server/http { SignedIn }
+import server/sheets
 import server/verbs { Verbs }
 import ./dates { Day }
 import ./ranks { Level }
@@ -12,7 +14,10 @@ import ./rule { Rule }
 import ./standing { Margin, MarginClasses, MarginDays, Standing }
 import ./verdict { Status }
 
-pub fn add_routes(edit router: http.Router<Text>) { router.query("GET /eligibility", show_list) }
+pub fn add_routes(edit router: http.Router<Text>) {
+  router.query("GET /eligibility", show_list)
+  router.query("GET /eligibility.csv", export_list)
+}
 
 data Grading is http.Query {
   date: Day,
@@ -33,6 +38,34 @@ data Listing is Json { date: Day, students: List<Line> }
 
 fn show_list(_: SignedIn<Text>, edit tx: Tx, grading: Grading) -> Listing {
   Listing { date: grading.date, students: draw_up(edit tx, grading) }
+}
+
+fn export_list(_: SignedIn<Text>, edit tx: Tx, grading: Grading) -> http.Response {
+  var sheet = csv.Writer.for_people(',', [:general, :words, :words])
+  sheet.write_row([
+    "id", "name", "rank", "status", "suspended", "since", "classes", "days_in_grade",
+    "months_in_grade", "age", "lacks",
+  ])
+  for line in draw_up(edit tx, grading) { sheet.write_row(line.cells()) }
+
+  sheets.download("eligibility-{grading.date}.csv", sheet)
+}
+
+fn Line.cells(self) -> List<Text> {
+  standing = @standing.value
+  [
+    "{@id}",
+    @name,
+    @rank,
+    @status.name,
+    if standing.suspended { "yes" } else { "no" },
+    "{standing.since}",
+    "{standing.figures.classes}",
+    "{standing.figures.days_in_grade}",
+    "{standing.figures.months_in_grade}",
+    "{standing.figures.age}",
+    @lacks.join("; "),
+  ]
 }
 
 // Returns a line for each student who had started by the date, by status, then rank, then name.

@@ -1,3 +1,4 @@
+import csv
 import keys
 import server/scenarios { TestClient, kill, start }
 import ./school {
@@ -130,5 +131,24 @@ test "a student is close if 5 more classes and 30 more days would make up all th
     }
 
     expect head.get("/eligibility?date=2026-06-01&close_days=-1").status() == 400
+  })
+}
+
+test "the panel's sheet has the list's lines, and a name can't run as a formula" {
+  with_server(() => {
+    head = open_school()
+    _ = put_rule(head, 10, "classes >= 1 and age >= 12")
+    kim = enrolled(head, details("Kim, \"Zoë\""))
+    _ = (attend(head, kim, "2026-02-01"), suspended(head, kim, "2026-06-21"))
+    _ = enrolled(head, details("=1+1", born_on: "2014-07-02"))
+    expect summary(head, "date=2026-07-01") == ["Kim, \"Zoë\" White eligible", "=1+1 White close"]
+
+    sheet = head.get("/eligibility.csv?date=2026-07-01")
+    expect sheet.header("content-disposition").contains("eligibility-2026-07-01.csv")
+    expect csv.rows(sheet.body, ',').map(cells => cells.join("|")) == [
+      "id|name|rank|status|suspended|since|classes|days_in_grade|months_in_grade|age|lacks",
+      "1|Kim, \"Zoë\"|White|eligible|yes|2026-01-01|1|171|5|16|",
+      "2|'=1+1|White|close|no|2026-01-01|0|181|6|11|1 more class (has 0 of 1); age 12 or over (is 11)",
+    ]
   })
 }
