@@ -32,8 +32,11 @@ claim never uses Db.write except [
 fn add_routes(edit router: http.Router<Text>) {
   instructors.add_routes(edit router)
   ranks.add_routes(edit router)
-  students.add_routes(edit router)
-  eligibility.add_routes(edit router)
+
+  // A full record takes about 80 ms of CPU time at a stretch, and a list of 20,000 students more
+  // than the usual limit of 250 ms.
+  router.with(http.Options { cpu: 1s }, group => students.add_routes(edit group))
+  router.with(http.Options { cpu: 5s }, group => eligibility.add_routes(edit group))
   router.health("/healthz", () => true)
 }
 

@@ -1,0 +1,178 @@
+#!/usr/bin/env python3
+"""Runs the built server on a large school, and compares its list with a plain day-by-day count."""
+import csv, io, json, os, random, subprocess, time, urllib.error, urllib.request
+from datetime import date, timedelta
+
+STUDENTS = int(os.environ.get("STUDENTS", 2000))
+
+# These students have all that a record has room for, at their first rank.
+FULL_RECORDS = int(os.environ.get("FULL_RECORDS", 10))
+MAX_CLASSES, MAX_SUSPENSIONS = 20000, 500
+GRADING = date(2025, 6, 1)
+RULES = {
+    10: ("classes >= 48 and months_in_grade >= 6 and age >= 12",
+         lambda f: f["classes"] >= 48 and f["months_in_grade"] >= 6 and f["age"] >= 12),
+    20: ("days_in_grade > 365 or not classes < 100",
+         lambda f: f["days_in_grade"] > 365 or f["classes"] >= 100),
+}
+
+
+def call(method, path, body=None, token=""):
+    headers = {"content-type": "application/json"}
+    if token:
+        headers["authorization"] = "Bearer " + token
+    data = None if body is None else json.dumps(body).encode()
+    request = urllib.request.Request(os.environ["URL"] + path, data, headers, method=method)
+    try:
+        with urllib.request.urlopen(request, timeout=60) as reply:
+            return reply.status, reply.read().decode("utf-8-sig")
+    except urllib.error.HTTPError as refusal:
+        return refusal.code, refusal.read().decode()
+
+
+def expect(status, method, path, body=None, token=""):
+    began = time.time()
+    got, text = call(method, path, body, token)
+    print(f"{method} {path}: {got} in {time.time() - began:.2f} s")
+    assert got == status, text
+    return text
+
+
+def wait_until_up():
+    for _ in range(600):
+        try:
+            return call("GET", "/healthz")
+        except OSError:
+            time.sleep(0.1)
+    raise SystemExit("the server didn't start")
+
+
+def is_suspended(student, day):
+    return any(first <= day <= (last or date.max) for first, last in student["suspensions"])
+
+
+def make_student(rng, number):
+    started = GRADING - timedelta(rng.randrange(-30, 1500))
+    later = lambda: started + timedelta(rng.randrange(1, 1500))
+    student = {"id": number, "started": started, "born": started - timedelta(rng.randrange(1500, 9000))}
+    if number <= FULL_RECORDS:
+        student["classes"] = [(started + timedelta(n // 20), n % 20) for n in range(MAX_CLASSES)]
+        student["suspensions"] = [(day, day) for day in (later() for _ in range(MAX_SUSPENSIONS))]
+        student["promotions"] = []
+        return student
+
+    student["classes"] = {(later(), 18) for _ in range(rng.randrange(300))} | {(started, 18)}
+    student["suspensions"] = [
+        (day, None if rng.random() < 0.05 else day + timedelta(rng.randrange(200)))
+        for day in (later() for _ in range(rng.randrange(5)))
+    ]
+    days = sorted({later() for _ in range(rng.randrange(3))})
+    student["promotions"] = list(zip((day for day in days if not is_suspended(student, day)), (20, 30)))
+    return student
+
+
+def import_students(students):
+    lines = []
+
+    def copy(table, rows):
+        lines.append(f"copy {table} from stdin;")
+        lines.extend("\t".join(r"\N" if cell is None else str(cell) for cell in row) for row in rows)
+        lines.append(r"\.")
+
+    copy("student (id, name, born_on, started_on, first_level)",
+         ((s["id"], f"Student {s['id']}", s["born"], s["started"], 10) for s in students))
+    copy("attendance (student_id, day, starts_at)",
+         ((s["id"], day, f"{hour}:00") for s in students for day, hour in s["classes"]))
+    copy("suspension (student_id, first_day, last_day)",
+         ((s["id"], *row) for s in students for row in s["suspensions"]))
+    copy("promotion (student_id, day, level)", ((s["id"], *row) for s in students for row in s["promotions"]))
+    lines.append("analyze student, attendance, suspension, promotion;\n")
+    subprocess.run(["psql", "-q", "-v", "ON_ERROR_STOP=1", os.environ["DATABASE_URL"]],
+                   input="\n".join(lines), text=True, check=True)
+
+
+def whole_months(first, last):
+    return (last.year - first.year) * 12 + last.month - first.month - (last.day < first.day)
+
+
+def expected(student):
+    """Lives through the student's days one at a time, and returns their level and figures."""
+    level, since, days, classes = 10, student["started"], 0, 0
+    promotions, attended = dict(student["promotions"]), {}
+    for day, _ in student["classes"]:
+        attended[day] = attended.get(day, 0) + 1
+
+    day = student["started"]
+    while day <= GRADING:
+        classes += attended.get(day, 0)
+        if day in promotions:
+            level, since, days, classes = promotions[day], day, 0, 0
+        if day < GRADING and not is_suspended(student, day):
+            days += 1
+        day += timedelta(1)
+
+    return level, {
+        "classes": classes,
+        "days_in_grade": days,
+        "months_in_grade": whole_months(since, since + timedelta(days)),
+        "age": whole_months(student["born"], GRADING) // 12,
+    }
+
+
+def check_list(students, token):
+    lines = json.loads(expect(200, "GET", f"/eligibility?date={GRADING}", token=token))["students"]
+    started = {s["id"]: s for s in students if s["started"] <= GRADING}
+    assert sorted(line["id"] for line in lines) == sorted(started)
+    assert {line["status"] for line in lines} == {"eligible", "close", "not_yet", "no_rule"}
+    for line in lines:
+        level, figures = expected(started[line["id"]])
+        assert (line["level"], line["figures"]) == (level, figures), (line, level, figures)
+        assert (line["status"] == "eligible") == (level in RULES and RULES[level][1](figures)), line
+        assert bool(line["lacks"]) == (line["status"] in ("close", "not_yet")), line
+
+    sheet = expect(200, "GET", f"/eligibility.csv?date={GRADING}", token=token)
+    assert list(csv.DictReader(io.StringIO(sheet))) == [
+        {
+            **{field: str(line[field]) for field in ("id", "name", "rank", "status", "since")},
+            **{figure: str(value) for figure, value in line["figures"].items()},
+            "suspended": "yes" if line["suspended"] else "no",
+            "lacks": "; ".join(line["lacks"]),
+        }
+        for line in lines
+    ]
+
+
+def check_full_record(student, token):
+    path, day = f"/students/{student['id']}", str(student["started"])
+    record = json.loads(expect(200, "GET", path, token=token))
+    extra = {"day": day, "starts_at": "23:00"}
+    assert "record_full" in expect(409, "POST", path + "/classes", extra, token)
+    assert "record_full" in expect(409, "POST", path + "/suspensions", {"first_day": day}, token)
+    expect(204, "DELETE", f"{path}/classes/{record['classes'][0]['id']}", token=token)
+    expect(201, "POST", path + "/classes", extra, token)
+    expect(204, "DELETE", path, token=token)
+
+
+def main():
+    login = {"name": "sensei", "password": "a password for this test"}
+    settings = {**os.environ, "HEAD_NAME": login["name"], "HEAD_PASSWORD": login["password"]}
+    server = subprocess.Popen([os.environ["PROGRAM"]], env=settings)
+    try:
+        wait_until_up()
+        token = json.loads(expect(200, "POST", "/login", login))["token"]
+        for level, name in [(10, "White"), (20, "Yellow"), (30, "Green")]:
+            expect(200, "PUT", f"/ranks/{level}", {"name": name}, token)
+        for level, (rule, _) in RULES.items():
+            expect(200, "PUT", f"/ranks/{level}/rule", {"rule": rule}, token)
+
+        rng = random.Random(1)
+        students = [make_student(rng, number) for number in range(1, STUDENTS + 1)]
+        import_students(students)
+        check_list(students, token)
+        check_full_record(students[0], token)
+    finally:
+        server.terminate()
+        server.wait()
+
+
+main()
