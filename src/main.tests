@@ -1,0 +1,53 @@
+import json
+import keys
+import server/access_test { Customer }
+import server/scenarios
+import server/test_db
+import ./school {
+  attend, details, enrolled, hire, promoted, put_rule, school_keys, signed_in, span, suspended,
+  with_server,
+}
+
+with scenarios
+with keys.Keys, KeyChecks = school_keys()
+
+fn with_ranks(scene: fn()) {
+  with_server(() => {
+    _ = school.open_school()
+    scene()
+  })
+}
+
+fn set_up_instructor(name: Str) -> Customer {
+  head = signed_in("sensei")
+  passwords = json.object()
+    .put("old_password", school.password_of(name))
+    .put("new_password", "a much better one")
+  instructor =
+    scenarios.as_user(name).with_login(hire(head, name).post("/password", passwords.finish()))
+  student = enrolled(head, details(name))
+  _ = (head.put("/ranks/40", `{"name": "Blue"}`), head.delete("/ranks/40"))
+  _ = put_rule(head, 10, "classes >= 48")
+  _ = attend(instructor, student, "2026-02-01")
+  suspension = suspended(instructor, student, "2026-03-01").int_at("id")
+  _ = instructor.put("{student}/suspensions/{suspension}", span("2026-03-01", "2026-03-10"))
+  _ = promoted(head, student, "2026-06-01", 20)
+  for path in ["/eligibility", "/eligibility.csv"] { _ = instructor.get("{path}?date=2026-07-01") }
+
+  Customer {
+    people: [instructor],
+    staff: [head],
+    never_changes: [
+      ([instructor], "select * from rank"),
+      ([instructor], "select * from student"),
+      ([instructor], "select * from promotion"),
+    ],
+    refused: [(instructor, "/instructors/*")],
+  }
+}
+
+// This finds each route by itself, including any that's added later.
+test "strangers are kept out, and instructors can't do the head instructor's work" {
+  set_time_limit(5m)
+  access_test.run(with_ranks, set_up_instructor, [:shared("/*")], read_rows: test_db.rows)
+}
