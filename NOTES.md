@@ -23,3 +23,29 @@
 6. The panel's sheet says the same as the list.
 7. Only instructors see or record anything, and only the head instructor saves rules, promotes
    students and manages accounts.
+
+## Other rules
+
+- A suspension includes its first and last days. Time in grade counts the day of the promotion and
+  not the grading date, so a suspension that begins on the grading date costs nothing yet.
+- A suspension that would cover a promotion is refused. To record it, remove the promotion first.
+- A class on the day of a promotion belongs to the rank before. One on the day that the student
+  started, or on the grading date, counts.
+- A month or a year is whole once its day of the month is reached. So six months from August 31 are
+  up on March 1, as is the birthday of someone born on February 29 in a common year.
+- A list for a past date shows the ranks and figures of that day, under the rules that are saved now.
+  It leaves out students who hadn't started.
+- A list for a future date counts the days until then, but only the classes that are recorded.
+- Being close measures the shortfall, and ignores suspensions that are still to be served.
+- The list is in order of status, then rank from the lowest, then name.
+- A class, a promotion or a start can't be dated in the future, though a suspension can. The school's
+  time zone isn't known, so a day has begun once it has anywhere.
+- Nothing in a record is dated before the student's start. Each promotion is later and higher than the
+  rank before it, and may skip ranks. One that was missed can be added between two others.
+- A student who joins with a rank is enrolled at it, with the day that they reached it as their start.
+- Removing a student deletes their whole record. A rank that's in any record can't be removed.
+- An instructor who forgets their password is disabled and given a new account. A head instructor who
+  does starts the server with a new `HEAD_NAME`, and the old account stays.
+- Sizes: dates are in the years 1900 to 2999, and levels are 0 to 1,000. A rule has up to 2,000 bytes,
+  and its numbers are 0 to 1,000,000. A record has up to 20,000 classes and 500 suspensions. The
+  margins for being close go up to 1,000 classes and 3,660 days.
