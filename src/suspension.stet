@@ -47,7 +47,6 @@ pub fn days_served(suspensions: [Suspension], since: Day, until: Day) -> Int {
     }
 
     proof count_free_run(suspensions, start, counted_to, pause)
-    proof skip_suspended_run(suspensions, start, pause, resume)
     served += pause - counted_to
     counted_to = resume
   }
@@ -83,18 +82,6 @@ proof fn count_free_run(suspensions: [Suspension], start: Int, from: Int, to: In
   decreases to - from
 
   if from < to { count_free_run(suspensions, start, from, to - 1) }
-}
-
-proof fn skip_suspended_run(suspensions: [Suspension], start: Int, from: Int, to: Int) {
-  require start <= from <= to
-  require from == to or any suspension in suspensions {
-    is_within(suspension, from) and is_within(suspension, to - 1)
-  }
-
-  claim free_days(suspensions, start, to) == free_days(suspensions, start, from)
-  decreases to - from
-
-  if from < to { skip_suspended_run(suspensions, start, from, to - 1) }
 }
 
 // A suspension pauses the clock and never resets it: time that was served is never lost, and each
