@@ -91,4 +91,4 @@ Proved, for any student's record:
 Only tested: months in grade and age, who is close, what a student lacks, loading and saving records,
 putting the list and the sheet together, who may call each route, and requests that arrive at once.
 test/large_school.py compares the built server's list and sheet for 2,000 students with a day-by-day
-count, and needs `psql`. slow/huge_school.sh does so for 20,000, whose list takes about 3 seconds.
+count, and needs `psql`. slow/huge_school.sh does so for 20,000, whose list takes 2 to 3 seconds.
