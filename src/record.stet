@@ -5,7 +5,7 @@ import sql { Row }
 import time { TimeOfDay }
 import ./dates { Day }
 import ./ranks { Level }
-import ./suspension { Suspension }
+import ./suspension { Suspension, is_within }
 
 pub type Name = Text where not it.is_blank() and it.char_count() <= 200
 
@@ -76,9 +76,17 @@ fn Promotion.agrees_with(self, other: Promotion) -> Bool {
   @precedes(other) or other.precedes(self)
 }
 
+// Each change claims when it's refused, what it keeps, and that it leaves the rest alone.
 pub fn Record.attend(edit self, class: Class) {
   // No class is counted twice.
   claim if (old @classes).any((_, other) => other == class) { fails }
+
+  claim succeeds
+    == (not is_before(class.day, old @student.started_on)
+      and not (old @classes).values().has(class)
+      and old @classes.size < 20_000)
+  claim if succeeds { is_added(old @classes, @classes, class) }
+  claim identical(self, Record { ..old self, classes: @classes })
 
   if not @student.has_started_by(class.day) { fail Refusal.before_start }
   if @classes.any((_, other) => other == class) { fail Refusal.already_recorded }
@@ -87,10 +95,18 @@ pub fn Record.attend(edit self, class: Class) {
 }
 
 pub fn Record.remove_class(edit self, id: Int) {
+  claim succeeds == (old @classes).has(id)
+  claim differs_only_at(old @classes, @classes, id) and not @classes.has(id)
+  claim identical(self, Record { ..old self, classes: @classes })
+
   _ = @classes.swap_remove(id) else fail Refusal.not_found
 }
 
 pub fn Record.suspend(edit self, suspension: Suspension) {
+  claim succeeds == (suspension_fits(old self, suspension) and old @suspensions.size < 500)
+  claim if succeeds { is_added(old @suspensions, @suspensions, suspension) }
+  claim identical(self, Record { ..old self, suspensions: @suspensions })
+
   @check_suspension(suspension)
   if @suspensions.size >= max_suspensions { fail Refusal.record_full }
   maps.add(edit @suspensions, suspension)
@@ -98,6 +114,11 @@ pub fn Record.suspend(edit self, suspension: Suspension) {
 
 // Changes a suspension's dates, as when one that had no end is lifted.
 pub fn Record.amend_suspension(edit self, id: Int, suspension: Suspension) {
+  claim succeeds == ((old @suspensions).has(id) and suspension_fits(old self, suspension))
+  claim if succeeds { @suspensions.get(id) == some(suspension) }
+  claim differs_only_at(old @suspensions, @suspensions, id)
+  claim identical(self, Record { ..old self, suspensions: @suspensions })
+
   if not @suspensions.has(id) { fail Refusal.not_found }
   @check_suspension(suspension)
   @suspensions[id] = suspension
@@ -109,11 +130,19 @@ fn Record.check_suspension(self, suspension: Suspension) {
 }
 
 pub fn Record.remove_suspension(edit self, id: Int) {
+  claim succeeds == (old @suspensions).has(id)
+  claim differs_only_at(old @suspensions, @suspensions, id) and not @suspensions.has(id)
+  claim identical(self, Record { ..old self, suspensions: @suspensions })
+
   _ = @suspensions.swap_remove(id) else fail Refusal.not_found
 }
 
 // A promotion that was missed may be added between two others.
 pub fn Record.promote(edit self, promotion: Promotion) {
+  claim succeeds == promotion_fits(old self, promotion)
+  claim if succeeds { is_added(old @promotions, @promotions, promotion) }
+  claim identical(self, Record { ..old self, promotions: @promotions })
+
   if @is_suspended_on(promotion.day) { fail Refusal.suspended }
   if not @student.first_rank().precedes(promotion) { fail Refusal.out_of_order }
   if not @promotions.all((_, other) => promotion.agrees_with(other)) { fail Refusal.out_of_order }
@@ -121,15 +150,65 @@ pub fn Record.promote(edit self, promotion: Promotion) {
 }
 
 pub fn Record.remove_promotion(edit self, id: Int) {
+  claim succeeds == (old @promotions).has(id)
+  claim differs_only_at(old @promotions, @promotions, id) and not @promotions.has(id)
+  claim identical(self, Record { ..old self, promotions: @promotions })
+
   _ = @promotions.swap_remove(id) else fail Refusal.not_found
 }
 
 // Corrects the student's details.
 pub fn Record.correct(edit self, student: Student) {
+  claim succeeds == details_fit(old self, student)
+  claim if succeeds { identical(self, Record { ..old self, student }) }
+
   if not @follows_start_of(student) { fail Refusal.before_start }
   if not @promotions.all((_, promotion) => student.first_rank().precedes(promotion)) {
     fail Refusal.out_of_order
   }
 
   @student = student
+}
+
+// The rest is for the claims. It calls none of the helpers above, so a slip in one is caught.
+
+spec fn suspension_fits(record: Record, suspension: Suspension) -> Bool {
+  not is_before(suspension.first_day, record.student.started_on)
+    and every _, promotion in record.promotions {
+      not is_within(suspension, promotion.day.day_number())
+    }
+}
+
+spec fn promotion_fits(record: Record, promotion: Promotion) -> Bool {
+  is_above_start(record.student, promotion)
+    and (every _, suspension in record.suspensions {
+      not is_within(suspension, promotion.day.day_number())
+    })
+    and every _, other in record.promotions {
+      is_before(other.day, promotion.day) and other.level < promotion.level
+        or is_before(promotion.day, other.day) and promotion.level < other.level
+    }
+}
+
+spec fn details_fit(record: Record, student: Student) -> Bool {
+  (every _, class in record.classes { not is_before(class.day, student.started_on) })
+    and (every _, suspension in record.suspensions {
+      not is_before(suspension.first_day, student.started_on)
+    })
+    and every _, promotion in record.promotions { is_above_start(student, promotion) }
+}
+
+spec fn is_above_start(student: Student, promotion: Promotion) -> Bool {
+  is_before(student.started_on, promotion.day) and student.first_level < promotion.level
+}
+
+spec fn is_before(day: Day, other: Day) -> Bool { day.day_number() < other.day_number() }
+
+// `now` has all of `was` under the same ids, and then `row`.
+spec fn is_added<T: Copy + Equal>(was: Map<Int, T>, now: Map<Int, T>, row: T) -> Bool {
+  now.values() == was.values() + [row] and every id, kept in was { now.get(id) == some(kept) }
+}
+
+spec fn differs_only_at<T: Copy + Equal>(was: Map<Int, T>, now: Map<Int, T>, id: Int) -> Bool {
+  every other: Int { other == id or now.get(other) == was.get(other) }
 }

@@ -140,7 +140,16 @@ fn keep_rules(edit record: Record, change: pure fn(edit Record) fails Refusal) {
     }
   }
 
+  // No class is in a record twice.
+  claim if succeeds and has_each_class_once(old record) { has_each_class_once(record) }
+
   change(edit record)
+}
+
+spec fn has_each_class_once(record: Record) -> Bool {
+  every id, class in record.classes {
+    every other_id, other in record.classes { id == other_id or class != other }
+  }
 }
 
 fn declare_tables(edit record: Record, edit group: db_group.Tables) {
