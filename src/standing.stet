@@ -4,7 +4,7 @@ import time { Date }
 import ./dates { Day }
 import ./ranks { Level }
 import ./record { Promotion, Record }
-import ./suspension { days_served, free_days }
+import ./suspension { clock_only_pauses, clock_stands_still, days_served, free_days, is_within }
 
 // What a rank's rule is tested against.
 pub data Figures is Json { classes: Int, days_in_grade: Int, months_in_grade: Int, age: Int }
@@ -24,6 +24,7 @@ pub data Standing is Json { level: Level, since: Day, suspended: Bool, figures: 
 
 // Returns none if the student hadn't started by that day. Whatever is dated later is left out.
 pub fn standing_on(record: Record, day: Day) -> Standing? {
+  claim never panics
   claim (result is none) == (day.day_number() < record.student.started_on.day_number())
 
   // The rank is the last one that they had reached, and the clock runs from then.
@@ -40,9 +41,34 @@ pub fn standing_on(record: Record, day: Day) -> Standing? {
     })
   }
 
+  // The months are those that the days in grade fill, and the age goes by birthdays.
+  claim if result is some(found) {
+    found.figures.months_in_grade == months_filled(found.since, found.figures.days_in_grade)
+  }
+
+  claim if result is some(found) and record.student.born_on.day_number() <= day.day_number() {
+    found.figures.age == birthdays(record.student.born_on, day)
+  }
+
+  // Nobody is given a month that the calendar hasn't seen, or loses one without being suspended.
+  claim if result is some(found) {
+    0 <= found.figures.months_in_grade <= calendar_months(found.since, day)
+  }
+
+  claim if result is some(found) and record.suspensions.is_empty() {
+    found.figures.months_in_grade == calendar_months(found.since, day)
+  }
+
+  claim if result is some(found) {
+    found.suspended
+      == any _, suspension in record.suspensions { is_within(suspension, day.day_number()) }
+  }
+
   // A promotion starts the new rank from nothing.
   claim if result is some(found) and is_promoted_between(record, day, day) {
-    found.figures.classes == 0 and found.figures.days_in_grade == 0
+    found.figures.classes == 0
+      and found.figures.days_in_grade == 0
+      and found.figures.months_in_grade == 0
   }
 
   if not record.student.has_started_by(day) { return none }
@@ -85,12 +111,34 @@ pub fn Standing.figures_after(self, margin: Margin, born_on: Day, day: Day) -> F
 }
 
 // The calendar months that these days would have filled, if they had run on from `since` unbroken.
-fn whole_months(since: Date, days: Int) -> Int { since.months_until(days_after(since, days)) }
+fn whole_months(since: Date, days: Int) -> Int {
+  claim if days >= 0 { result == months_filled(since, days) }
 
-fn age_on(born_on: Date, day: Date) -> Int { born_on.months_until(day) / 12 }
+  since.months_until(days_after(since, days))
+}
+
+fn age_on(born_on: Date, day: Date) -> Int {
+  claim if born_on.day_number() <= day.day_number() { result == birthdays(born_on, day) }
+
+  born_on.months_until(day) / 12
+}
 
 fn days_after(day: Date, days: Int) -> Date {
   day.plus_days(days) else panic("a Day is thousands of years before the last Date")
+}
+
+// A month is whole once its day of the month is reached.
+spec fn calendar_months(from: Date, to: Date) -> Int {
+  12 * (to.year - from.year) + to.month - from.month - if to.day < from.day { 1 } else { 0 }
+}
+
+spec fn months_filled(since: Date, days: Int) -> Int {
+  calendar_months(since, time.date_of_epoch_day(since.day_number() + days))
+}
+
+spec fn birthdays(born_on: Date, day: Date) -> Int {
+  is_to_come = day.month < born_on.month or day.month == born_on.month and day.day < born_on.day
+  day.year - born_on.year - if is_to_come { 1 } else { 0 }
 }
 
 spec fn is_promoted_between(record: Record, first: Day, last: Day) -> Bool {
@@ -109,4 +157,34 @@ spec fn is_last_rank(record: Record, day: Day, rank: Promotion) -> Bool {
     and every _, promotion in record.promotions {
       not (rank.day.day_number() < promotion.day.day_number() <= day.day_number())
     }
+}
+
+// While a student keeps their rank, their time in grade never falls. It stands still, in months as
+// well as days, for as long as they're suspended.
+pub proof fn suspension_pauses_time_in_grade(record: Record, earlier: Day, later: Day) {
+  require earlier.day_number() <= later.day_number()
+  claim if standing_on(record, earlier) is some(was)
+      and standing_on(record, later) is some(now)
+      and was.since == now.since {
+    was.figures.days_in_grade <= now.figures.days_in_grade
+      and was.figures.months_in_grade <= now.figures.months_in_grade
+      and if is_suspended_between(record, earlier, later) {
+        was.figures.days_in_grade == now.figures.days_in_grade
+          and was.figures.months_in_grade == now.figures.months_in_grade
+      }
+  }
+
+  if standing_on(record, earlier) is some(was) {
+    (since, from, to) = (was.since.day_number(), earlier.day_number(), later.day_number())
+    clock_only_pauses(record.suspensions.values(), since, from, to)
+    if is_suspended_between(record, earlier, later) {
+      clock_stands_still(record.suspensions.values(), from, to)
+    }
+  }
+}
+
+spec fn is_suspended_between(record: Record, earlier: Day, later: Day) -> Bool {
+  every day in earlier.day_number()..later.day_number() {
+    any _, suspension in record.suspensions { is_within(suspension, day) }
+  }
 }

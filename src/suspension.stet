@@ -95,6 +95,15 @@ pub proof fn clock_only_pauses(suspensions: [Suspension], start: Int, earlier: I
   if earlier < later { clock_only_pauses(suspensions, start, earlier, later - 1) }
 }
 
+// No time is served while the student is suspended.
+pub proof fn clock_stands_still(suspensions: [Suspension], start: Int, end: Int) {
+  require every day in start..end { not is_free(suspensions, day) }
+  claim free_days(suspensions, start, end) == 0
+  decreases max(end - start, 0)
+
+  if start < end { clock_stands_still(suspensions, start, end - 1) }
+}
+
 // A suspension costs nothing more if the student was already suspended for all of it.
 pub proof fn overlap_costs_nothing(
   suspensions: [Suspension],
