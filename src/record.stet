@@ -52,9 +52,23 @@ pub fn Record.is_suspended_on(self, day: Day) -> Bool {
 
 // Returns the latest promotion that's dated on or before this day.
 pub fn Record.last_promotion(self, day: Day) -> Promotion? {
+  claim (result is none) == every _, promotion in @promotions { is_before(day, promotion.day) }
+  claim if result is some(last) {
+    not is_before(day, last.day)
+      and (any _, promotion in @promotions { promotion == last })
+      and every _, promotion in @promotions {
+        is_before(day, promotion.day) or not is_before(last.day, promotion.day)
+      }
+  }
+
   @promotions.values()
     .filter(promotion => promotion.day.day_number() <= day.day_number())
     .max_by(promotion => promotion.day.day_number())
+}
+
+// Returns the day on which the student reached the rank that they hold on `day`.
+pub fn Record.held_since(self, day: Day) -> Day {
+  (@last_promotion(day) else @student.first_rank()).day
 }
 
 fn Record.follows_start_of(self, student: Student) -> Bool {

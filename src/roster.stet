@@ -76,7 +76,7 @@ const students_per_batch = 50
 
 // Calls `visit` with each student's id and record. To save loading years of attendance, a record
 // has only the classes from the student's last promotion up to `day`, so it's only good for that
-// day.
+// day. src/cut_down.stet says just what it has to hold, and proves that this is enough.
 pub fn each_for_grading(edit tx: Tx, day: Day, visit: fn(Int, Record)) {
   students = tx.all<Stored<Student>>("select * from {Students.rows()} order by id")
   for batch in students.chunks(students_per_batch) {
@@ -94,8 +94,7 @@ pub fn each_for_grading(edit tx: Tx, day: Day, visit: fn(Int, Record)) {
       records[row.student_id].suspensions[row.id] = row.value
     }
 
-    since =
-      records.map((_, record) => (record.last_promotion(day) else record.student.first_rank()).day)
+    since = records.map((_, record) => record.held_since(day))
     classes = tx.all<Part<Class>>("""
       select attendance.* from unnest({ids}::bigint[], {since}::date[]) as wanted (student_id, since)
       join {Attendance.rows()} on attendance.student_id = wanted.student_id

@@ -1,10 +1,14 @@
 // Works out a student's rank and figures on a given day.
+part cut_down
+
 import json { Json }
 import time { Date }
 import ./dates { Day }
 import ./ranks { Level }
-import ./record { Promotion, Record }
-import ./suspension { clock_only_pauses, clock_stands_still, days_served, free_days, is_within }
+import ./record { Class, Promotion, Record }
+import ./suspension {
+  clock_only_pauses, clock_stands_still, days_served, free_days, is_within, order_is_ignored,
+}
 
 // What a rank's rule is tested against.
 pub data Figures is Json { classes: Int, days_in_grade: Int, months_in_grade: Int, age: Int }
@@ -72,25 +76,26 @@ pub fn standing_on(record: Record, day: Day) -> Standing? {
   }
 
   if not record.student.has_started_by(day) { return none }
-  promotion = record.last_promotion(day)
-  rank = promotion else record.student.first_rank()
-
-  // A class on the day of a promotion, such as the grading itself, belongs to the rank before.
-  first_counted = if promotion is none { Int.min_value() } else { rank.day.day_number() + 1 }
-  classes =
-    record.classes.count((_, class) => first_counted <= class.day.day_number() <= day.day_number())
+  rank = record.last_promotion(day) else record.student.first_rank()
   days_in_grade = days_served(record.suspensions.values(), rank.day, day)
   Standing {
     level: rank.level,
     since: rank.day,
     suspended: record.is_suspended_on(day),
     figures: Figures {
-      classes,
+      classes: classes_in_grade(record, day),
       days_in_grade,
       months_in_grade: whole_months(rank.day, days_in_grade),
       age: age_on(record.student.born_on, day),
     },
   }
+}
+
+// A class on the day of a promotion, such as the grading itself, belongs to the rank before.
+fn classes_in_grade(record: Record, day: Day) -> Int {
+  promotion = record.last_promotion(day)
+  first_counted = if promotion is some(last) { last.day.day_number() + 1 } else { Int.min_value() }
+  record.classes.count((_, class) => first_counted <= class.day.day_number() <= day.day_number())
 }
 
 pub type MarginClasses = Int where 0 <= it <= 1_000

@@ -120,3 +120,12 @@ pub proof fn overlap_costs_nothing(
 
   if start < end { overlap_costs_nothing(suspensions, added, start, end - 1) }
 }
+
+// It doesn't matter in what order the suspensions were recorded or loaded.
+pub proof fn order_is_ignored(a: [Suspension], b: [Suspension], start: Int, end: Int) {
+  require is_permutation(a, b)
+  claim free_days(a, start, end) == free_days(b, start, end)
+  decreases max(end - start, 0)
+
+  if start < end { order_is_ignored(a, b, start, end - 1) }
+}
