@@ -1,7 +1,8 @@
 // A rule taken apart into limits on single figures, with no `not` left in it.
 import error
 import filters { Comparison, Filter, Operand, Value }
-import ./standing { Figure }
+import ./meaning { compares, figure_called, is_true_of, is_well_formed }
+import ./standing { Figure, Figures }
 
 pub type Condition =
   | all_of(List<Condition>)
@@ -11,8 +12,22 @@ pub type Condition =
 
 const max_number = 1_000_000
 
+pub spec fn is_met(condition: Condition, figures: Figures) -> Bool {
+  match condition {
+    :all_of(parts) => every part in parts { is_met(part, figures) }
+    :any_of(parts) => any part in parts { is_met(part, figures) }
+    :at_least(figure, bound) => figures.get(figure) >= bound
+    :at_most(figure, bound) => figures.get(figure) <= bound
+  }
+}
+
 // Fails with 400 unless the filter only compares figures with whole numbers.
 pub fn from_filter(filter: Filter) -> Condition {
+  claim succeeds == is_well_formed(filter)
+  claim if succeeds {
+    every figures: Figures { is_met(result, figures) == is_true_of(filter, figures) }
+  }
+
   match filter {
     :all_of(parts) => :all_of(parts.map(from_filter))
     :any_of(parts) => :any_of(parts.map(from_filter))
@@ -30,6 +45,12 @@ pub fn from_filter(filter: Filter) -> Condition {
 }
 
 fn compared(figure: Figure, comparison: Comparison, bound: Int) -> Condition {
+  claim if succeeds {
+    every figures: Figures {
+      is_met(result, figures) == compares(figures.get(figure), comparison, bound)
+    }
+  }
+
   match comparison {
     :equal => :all_of([:at_least(figure, bound), :at_most(figure, bound)])
     :less => :at_most(figure, bound - 1)
@@ -52,6 +73,8 @@ fn mirrored(comparison: Comparison) -> Comparison {
 }
 
 fn Condition.opposite(self) -> Condition {
+  claim every figures: Figures { is_met(result, figures) == not is_met(self, figures) }
+
   match self {
     :all_of(parts) => :any_of(parts.map(part => part.opposite()))
     :any_of(parts) => :all_of(parts.map(part => part.opposite()))
@@ -61,9 +84,14 @@ fn Condition.opposite(self) -> Condition {
 }
 
 fn figure_named(name: filters.Name) -> Figure {
-  Figure.from_name(name.text) else fail error.bad_request(
-    "A rule can only name classes, days_in_grade, months_in_grade and age."
-  )
+  claim if succeeds {
+    every figures: Figures {
+      figure_called(name.text, figures) == some(figures.get(result))
+    }
+  }
+
+  if name.levels_up == 0 and Figure.from_name(name.text) is some(figure) { return figure }
+  fail error.bad_request("A rule can only name classes, days_in_grade, months_in_grade and age.")
 }
 
 fn number(value: Value) -> Int {
