@@ -1,21 +1,54 @@
 // Says what a student still lacks.
-import ./condition { Condition }
+import ./condition { Condition, is_met }
 import ./standing { Figure, Figures }
 
 // Returns the parts of the condition that are in the student's way, or none if they meet it.
 pub fn unmet(condition: Condition, figures: Figures) -> Condition? {
+  claim (result is none) == is_met(condition, figures)
+  claim if result is some(lacking) { is_lacking(lacking, figures) }
+  claim if result is some(lacking) { is_left_of(condition, lacking, figures) }
+
   match condition {
     :at_least(figure, bound) => if figures.get(figure) >= bound { none } else { condition }
     :at_most(figure, bound) => if figures.get(figure) <= bound { none } else { condition }
     :all_of(parts) => {
-      left = parts.filter_map(part => unmet(part, figures))
+      left = unmet_parts(parts, figures)
       if left.is_empty() { none } else { joined(left, Condition.all_of(left)) }
     }
     :any_of(parts) => {
-      left = parts.filter_map(part => unmet(part, figures))
+      left = unmet_parts(parts, figures)
       if left.size < parts.size { none } else { joined(left, Condition.any_of(left)) }
     }
   }
+}
+
+fn unmet_parts(parts: [Condition], figures: Figures) -> List<Condition> {
+  claim result.size == parts.count(part => not is_met(part, figures))
+  claim every lacking in result { is_lacking(lacking, figures) }
+  claim every lacking in result {
+    any part in parts { is_left_of(part, lacking, figures) }
+  }
+
+  claim every part in parts {
+    is_met(part, figures) or any lacking in result { is_left_of(part, lacking, figures) }
+  }
+
+  var left = List<Condition>()
+  for at, part in parts {
+    invariant left.size == parts[..at].count(done => not is_met(done, figures))
+    invariant every lacking in left { is_lacking(lacking, figures) }
+    invariant every lacking in left {
+      any done in parts { is_left_of(done, lacking, figures) }
+    }
+
+    invariant every done in parts[..at] {
+      is_met(done, figures) or any lacking in left { is_left_of(done, lacking, figures) }
+    }
+
+    if unmet(part, figures) is some(lacking) { left.push(lacking) }
+  }
+
+  left
 }
 
 // A group of one is just that part, which reads better.
@@ -25,6 +58,8 @@ fn joined(parts: [Condition], group: Condition) -> Condition {
 
 // Returns a phrase for each thing that's needed, given what `unmet` returned for these figures.
 pub fn in_words(lacking: Condition, figures: Figures) -> List<Text> {
+  claim if is_lacking(lacking, figures) { result.size > 0 }
+
   match lacking {
     :at_least(figure, bound) => [too_few(figure, figures.get(figure), bound)]
     :at_most(figure, bound) => [too_many(figure, figures.get(figure), bound)]
@@ -59,4 +94,37 @@ fn unit(figure: Figure) -> (Str, Str)? {
     :months_in_grade => ("month in grade", "months in grade")
     :age => none
   }
+}
+
+// The figures miss every limit that this names, and it names something, or else can't be met.
+pub spec fn is_lacking(lacking: Condition, figures: Figures) -> Bool {
+  match lacking {
+    :all_of(parts) => parts.size > 0 and every part in parts { is_lacking(part, figures) }
+    :any_of(parts) => every part in parts { is_lacking(part, figures) }
+    :at_least(_, _) | :at_most(_, _) => not is_met(lacking, figures)
+  }
+}
+
+// Nobody meets the condition without making up `lacking`. And making it up is enough, so long as
+// what was met stays met.
+pub spec fn is_left_of(condition: Condition, lacking: Condition, now: Figures) -> Bool {
+  (every later: Figures {
+    if is_met(condition, later) { is_met(lacking, later) }
+  })
+    and every later: Figures {
+      if is_met(lacking, later) and stays_met(condition, now, later) { is_met(condition, later) }
+    }
+}
+
+// Each of the condition's limits that's met `now` is also met `later`.
+pub spec fn stays_met(condition: Condition, now: Figures, later: Figures) -> Bool {
+  match condition {
+    :all_of(parts) | :any_of(parts) => every part in parts { stays_met(part, now, later) }
+    :at_least(_, _) | :at_most(_, _) => not is_met(condition, now) or is_met(condition, later)
+  }
+}
+
+proof fn still_met(condition: Condition, now: Figures, later: Figures) {
+  about stays_met(condition, now, later)
+  claim if is_met(condition, now) and stays_met(condition, now, later) { is_met(condition, later) }
 }
