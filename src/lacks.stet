@@ -58,7 +58,8 @@ fn joined(parts: [Condition], group: Condition) -> Condition {
 
 // Returns a phrase for each thing that's needed, given what `unmet` returned for these figures.
 pub fn in_words(lacking: Condition, figures: Figures) -> List<Text> {
-  claim if is_lacking(lacking, figures) { result.size > 0 }
+  proved require is_lacking(lacking, figures)
+  claim result.size > 0
 
   match lacking {
     :at_least(figure, bound) => [too_few(figure, figures.get(figure), bound)]
@@ -72,6 +73,8 @@ pub fn in_words(lacking: Condition, figures: Figures) -> List<Text> {
 }
 
 fn as_choice(choice: Condition, figures: Figures) -> Text {
+  proved require is_lacking(choice, figures)
+
   phrases = in_words(choice, figures).join(" and ")
   if choice is :all_of(_) | :any_of(_) { "[{phrases}]" } else { phrases }
 }

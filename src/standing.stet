@@ -11,7 +11,7 @@ import ./suspension {
 }
 
 // What a rank's rule is tested against.
-pub data Figures is Json { classes: Int, days_in_grade: Int, months_in_grade: Int, age: Int }
+pub data Figures is Json { classes: Size, days_in_grade: Size, months_in_grade: Size, age: Int }
 
 pub type Figure = classes | days_in_grade | months_in_grade | age
 
@@ -54,9 +54,11 @@ pub fn standing_on(record: Record, day: Day) -> Standing? {
     found.figures.age == birthdays(record.student.born_on, day)
   }
 
-  // Nobody is given a month that the calendar hasn't seen, or loses one without being suspended.
+  // Nobody is given more than there was, or loses a month without being suspended.
   claim if result is some(found) {
-    0 <= found.figures.months_in_grade <= calendar_months(found.since, day)
+    found.figures.classes <= record.classes.size
+      and found.figures.days_in_grade <= day.day_number() - found.since.day_number()
+      and found.figures.months_in_grade <= calendar_months(found.since, day)
   }
 
   claim if result is some(found) and record.suspensions.is_empty() {
@@ -106,6 +108,14 @@ pub data Margin { classes: MarginClasses, days: MarginDays }
 
 // Returns the figures that the student would have after that many more classes and days.
 pub fn Standing.figures_after(self, margin: Margin, born_on: Day, day: Day) -> Figures {
+  claim result.classes == @figures.classes + margin.classes
+  claim result.days_in_grade == @figures.days_in_grade + margin.days
+  claim result.months_in_grade == months_filled(@since, result.days_in_grade)
+
+  claim if born_on.day_number() <= day.day_number() {
+    result.age == birthdays(born_on, time.date_of_epoch_day(day.day_number() + margin.days))
+  }
+
   days_in_grade = @figures.days_in_grade + margin.days
   Figures {
     classes: @figures.classes + margin.classes,

@@ -1,6 +1,8 @@
 // Decides whether one student is eligible on a grading date.
+import ./condition { Condition, is_met }
 import ./dates { Day }
 import ./lacks
+import ./meaning { is_true_of }
 import ./ranks { Level }
 import ./record { Record }
 import ./rule { Rule }
@@ -19,8 +21,39 @@ pub fn judge(record: Record, rules: Map<Level, Rule>, day: Day, margin: Margin) 
   claim if result is some(verdict) {
     (verdict.status == :eligible)
       == (rules.get(verdict.standing.level) is some(saved)
-        and saved.passes(verdict.standing.figures))
+        and is_true_of(saved.filter, verdict.standing.figures))
   }
+
+  claim if result is some(verdict) {
+    (verdict.status == :no_rule) == not rules.has(verdict.standing.level)
+  }
+
+  // A student is told of something exactly when a rule holds them back.
+  claim if result is some(verdict) {
+    (verdict.lacks.size > 0) == (verdict.status is :close | :not_yet)
+  }
+
+  // They're told what `lacks.unmet` finds, and are close exactly when the margin makes that up.
+  claim if result is some(verdict)
+      and rules.get(verdict.standing.level) is some(saved)
+      and lacks.unmet(saved.condition, verdict.standing.figures) is some(lacking) {
+    verdict.lacks == lacks.in_words(lacking, verdict.standing.figures)
+      and (verdict.status == :close)
+        == is_met(lacking, verdict.standing.figures_after(margin, record.student.born_on, day))
+  }
+
+  // Nobody whom the margin would make eligible is passed over.
+  claim if result is some(verdict)
+      and rules.get(verdict.standing.level) is some(saved)
+      and is_true_of(
+        saved.filter,
+        verdict.standing.figures_after(margin, record.student.born_on, day),
+      ) {
+    verdict.status is :eligible | :close
+  }
+
+  // No record or rule can lose the list.
+  claim never panics except ["deep recursion"]
 
   standing = try standing_on(record, day)
   rule = rules.get(standing.level) else return Verdict { standing, status: :no_rule }
