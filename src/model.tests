@@ -1,0 +1,190 @@
+// Runs random changes on the server and on a plain model, which calls none of the server's code.
+// This covers what the proofs stop at: the routes, the SQL, and putting the list and sheet
+// together.
+import csv
+import keys
+import random
+import time { Date }
+import server/scenarios { Reply, TestClient, kill, start }
+import ./school {
+  attend, details, enrolled, open_school, promoted, put_rule, school_keys, span, suspended,
+  with_server,
+}
+
+with scenarios
+with keys.Keys, KeyChecks = school_keys()
+
+// There are few days, so that changes often fall on the same one, or on neighbors.
+const days: List<Text> = [
+  "2026-01-30", "2026-01-31", "2026-02-01", "2026-02-28", "2026-03-01", "2026-03-02", "2026-04-30",
+  "2026-05-01",
+]
+
+const levels = [10, 20, 30]
+
+// Dates are kept as text, which sorts as they do.
+data Attended { id: Int, day: Text, starts_at: Text }
+data Barred { id: Int, first: Text, last: Text? }
+data Reached { id: Int, day: Text, level: Int }
+
+data Pupil {
+  path: Text,
+  name: Text,
+  started: Text,
+  classes: List<Attended> = [],
+  suspensions: List<Barred> = [],
+  promotions: List<Reached> = [],
+}
+
+fn Barred.covers(self, day: Str) -> Bool { @first <= day and day <= (@last else "9999") }
+
+fn Pupil.is_barred(self, day: Str) -> Bool { @suspensions.any(barred => barred.covers(day)) }
+
+// A change is accepted exactly when this is still true after it.
+fn Pupil.makes_sense(self) -> Bool {
+  ranks = [Reached { id: 0, day: @started, level: 10 }] + @promotions.sorted_by(rank => rank.level)
+  for i in 1..ranks.size {
+    if ranks[i - 1].day >= ranks[i].day or ranks[i - 1].level >= ranks[i].level { return false }
+  }
+
+  Set.of(@classes.map(class => (class.day, class.starts_at))).size == @classes.size
+    and @classes.all(class => class.day >= @started)
+    and @suspensions.all(barred => barred.first >= @started)
+    and @promotions.all(rank => not @is_barred(rank.day))
+}
+
+fn date(text: Str) -> Date { Date.parse(text) else panic("not a date") }
+
+// Lives through the days one at a time, and returns the student's row of the sheet, from its rank
+// to its age. Being close is turned off. White's rule is `classes >= 1`, Yellow's is
+// `months_in_grade >= 1`, and Green has none.
+fn Pupil.row_on(self, grading: Str) -> Text {
+  var level = 10, since = @started, classes = 0, served = 0
+  for each_day in date(@started).through(date(grading)) {
+    day = "{each_day}"
+    classes += @classes.count(class => class.day == day)
+    if @promotions.first_where(rank => rank.day == day) is some(rank) {
+      (level, since, classes, served) = (rank.level, day, 0, 0)
+    }
+
+    if day != grading and not @is_barred(day) { served += 1 }
+  }
+
+  (from, to) = (date(since), date(since).plus_days(served) else panic("too far"))
+  months = Int(to.month) - Int(from.month) - Int(to.day < from.day)
+  rank_and_status = match level {
+    10 => "White|{if classes >= 1 { "eligible" } else { "not_yet" }}"
+    20 => "Yellow|{if months >= 1 { "eligible" } else { "not_yet" }}"
+    else => "Green|no_rule"
+  }
+
+  marked = if @is_barred(grading) { "yes" } else { "no" }
+  age = if grading < "2026-05-01" { 15 } else { 16 }
+  "{@name}|{rank_and_status}|{marked}|{since}|{classes}|{served}|{months}|{age}"
+}
+
+// Makes one random change to the model, and sends the same one to the server.
+fn Pupil.change(edit self, head: TestClient, edit rng: random.Rng) -> Reply? {
+  at = rng.below(days.size)
+  day = days[at]
+  last: Text? = days.get(at + rng.below(3))
+  match rng.below(14) {
+    0..=4 => {
+      starts_at = ["09:00", "18:00"][rng.below(2)]
+      reply = attend(head, @path, day, starts_at)
+      @classes.push(Attended { id: new_id(reply), day, starts_at })
+      reply
+    }
+    5 | 6 => {
+      reply = suspended(head, @path, day, last)
+      @suspensions.push(Barred { id: new_id(reply), first: day, last })
+      reply
+    }
+    7 | 8 => {
+      level = levels[1 + rng.below(2)]
+      reply = promoted(head, @path, day, level)
+      @promotions.push(Reached { id: new_id(reply), day, level })
+      reply
+    }
+    9 => {
+      edit barred = try @suspensions.first()
+      (barred.first, barred.last) = (day, last)
+      head.put("{@path}/suspensions/{barred.id}", span(day, last))
+    }
+    10 => {
+      @started = days[at / 3]
+      head.put(@path, details(@name, started_on: @started))
+    }
+    11 => head.delete("{@path}/classes/{(try @classes.pop()).id}")
+    12 => head.delete("{@path}/suspensions/{(try @suspensions.pop()).id}")
+    else => head.delete("{@path}/promotions/{(try @promotions.pop()).id}")
+  }
+}
+
+fn new_id(reply: Reply) -> Int {
+  if reply.status() == 201 { reply.int_at("id") } else { 0 }
+}
+
+// Returns the fields of each item of a list in the reply, joined by `|`.
+fn rows_at(reply: Reply, list: Str, fields: [Str]) -> List<Text> {
+  List.filled_by(reply.int_at("{list}.size"), i => {
+    fields.map(field => copy reply.json_at("{list}.{i}.{field}").trim_chars("\"")).join("|")
+  })
+}
+
+fn check_record(head: TestClient, pupil: Pupil) {
+  shown = head.get(pupil.path)
+  expect shown.text_at("started_on") == pupil.started
+  expect rows_at(shown, "classes", ["id", "day"]).sorted()
+    == pupil.classes.map(class => "{class.id}|{class.day}").sorted()
+  expect rows_at(shown, "suspensions", ["id", "first_day", "last_day"]).sorted()
+    == pupil.suspensions
+      .map(barred => "{barred.id}|{barred.first}|{barred.last else "null"}")
+      .sorted()
+  expect rows_at(shown, "promotions", ["id", "day", "level"]).sorted()
+    == pupil.promotions.map(rank => "{rank.id}|{rank.day}|{rank.level}").sorted()
+}
+
+fn check_list_and_sheet(head: TestClient, pupils: [Pupil], grading: Str) {
+  query = "date={grading}&close_classes=0&close_days=0"
+  sheet = csv.rows(head.get("/eligibility.csv?{query}").body, ',')[1..]
+  expect sheet.map(cells => cells[1..10].join("|")).sorted()
+    == pupils.filter(pupil => pupil.started <= grading).map(pupil => pupil.row_on(grading))
+
+  listed = rows_at(head.get("/eligibility?{query}"), "students", [
+    "id", "name", "rank", "status", "suspended", "since", "figures.classes",
+    "figures.days_in_grade", "figures.months_in_grade", "figures.age",
+  ])
+  expect listed.map(row => row.replace("true", "yes").replace("false", "no"))
+    == sheet.map(cells => cells[..10].join("|"))
+}
+
+test "the records, the list and the sheet agree with a plain model" (seed: u32) {
+  set_time_limit(2m)
+  with_server(() => {
+    head = open_school()
+    _ = (put_rule(head, 10, "classes >= 1"), put_rule(head, 20, "months_in_grade >= 1"))
+    var rng = random.new(seed), pupils = List<Pupil>()
+    for name in ["Kim", "Lee"] {
+      path = enrolled(head, details(name, started_on: days[1]))
+      pupils.push(Pupil { path, name, started: days[1] })
+    }
+
+    for _ in 0..40 {
+      edit pupil = pupils[rng.below(2)]
+      var changed = copy pupil
+      reply = changed.change(head, edit rng) else continue
+      if changed.makes_sense() {
+        expect reply.status() is 201 | 204
+        pupil = changed
+      } else {
+        expect reply.status() == 409
+      }
+    }
+
+    kill()
+    start([])
+    for pupil in pupils { check_record(head, pupil) }
+    for grading in days { check_list_and_sheet(head, pupils, grading) }
+  })
+}
