@@ -17,6 +17,7 @@ import ./eligibility
 import ./instructors { accounts, head_role }
 import ./ranks
 import ./roster
+import ./rule
 import ./students
 
 // Every change to an existing record goes through `roster.update`, which keeps the record's rules.
@@ -29,7 +30,30 @@ claim never uses Db.write except [
   ranks.set_rule,
 ]
 
+// A rule is only saved once it has been read, since one that can't be would lose the whole list.
+claim before ranks.set_rule(_, _, text) {
+  if text is some(saved) { rule.parse(saved) returned _ }
+}
+
 fn add_routes(edit router: http.Router<Text>) {
+  // A stranger can only log in, or ask whether the server is up.
+  claim before http.Router.adds(_, route, _) {
+    route.entry is :credential | :staff or route.text is "POST /login" | "GET /healthz"
+  }
+
+  // Only the head instructor sees the accounts, or changes anything but these.
+  claim before http.Router.adds(_, route, _) {
+    route.entry is :staff
+      or if route.writes {
+        route.text is "POST /login" | "POST /logout" | "POST /password"
+          | "POST /students/:id/classes" | "DELETE /students/:id/classes/:class_id"
+          | "POST /students/:id/suspensions" | "PUT /students/:id/suspensions/:suspension_id"
+          | "DELETE /students/:id/suspensions/:suspension_id"
+      } else {
+        route.text != "GET /instructors"
+      }
+  }
+
   instructors.add_routes(edit router)
   ranks.add_routes(edit router)
 
