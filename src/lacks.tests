@@ -1,3 +1,4 @@
+import error
 import random
 import ./rule
 
@@ -25,7 +26,21 @@ test "choices, upper limits and negations are explained" {
   expect kim_lacks("not (age > 10 or classes < 46)")
     == ["age 10 or under (is 11)", "1 more class (has 45 of 46)"]
   expect kim_lacks("classes = 40") == ["at most 40 classes (has 45)"]
+  expect kim_lacks("days_in_grade < 2 and months_in_grade <= 4")
+    == ["at most 1 day in grade (has 170)", "at most 4 months in grade (has 5)"]
   expect kim_lacks("false") == ["a rule that can be met"]
+}
+
+test "however deep a rule is, it's either refused or explained" {
+  for depth in 0..200 {
+    text = "(classes > 45 and (age > 11 or ".repeat(depth) + "age > 12" + "))".repeat(depth)
+    phrases = kim_lacks(text) catch error.Error { status: 400, .. } {
+      expect depth > 5
+      continue
+    }
+
+    expect phrases.join("; ").contains("age 13 or over (is 11)")
+  }
 }
 
 // Its numbers are small, so that figures often land exactly on a limit.
