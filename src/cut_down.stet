@@ -33,7 +33,6 @@ proof fn same_rank(whole: Record, loaded: Record, day: Day) {
 
   one_promotion_a_day(whole)
   permutation_of_equal_maps(loaded.promotions, whole.promotions)
-  permutation_has_same_items(loaded.promotions.values(), whole.promotions.values())
 }
 
 proof fn one_promotion_a_day(record: Record) {

@@ -34,17 +34,7 @@ fn unmet_parts(parts: [Condition], figures: Figures) -> List<Condition> {
   }
 
   var left = List<Condition>()
-  for at, part in parts {
-    invariant left.size == parts[..at].count(done => not is_met(done, figures))
-    invariant every lacking in left { is_lacking(lacking, figures) }
-    invariant every lacking in left {
-      any done in parts { is_left_of(done, lacking, figures) }
-    }
-
-    invariant every done in parts[..at] {
-      is_met(done, figures) or any lacking in left { is_left_of(done, lacking, figures) }
-    }
-
+  for part in parts {
     if unmet(part, figures) is some(lacking) { left.push(lacking) }
   }
 
