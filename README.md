@@ -76,19 +76,65 @@ NOTES.md has the smaller rules, and the choices that were made where SPEC.md is 
 
 ## What's proved, and what's tested
 
-Proved, for any student's record:
+### Proved
 
-- Days in grade are the days since the last promotion that no suspension covers. So a suspension
-  never takes away time that was served, and overlapping ones never cost a day twice.
+A student's figures, for any record and date:
+
+- Their rank is the last one that they had reached, and they're marked as suspended exactly when a
+  suspension covers the date.
+- Days in grade are the days since the last promotion that no suspension covers, so overlapping
+  suspensions never cost a day twice. Months in grade are the whole calendar months that those days
+  fill. While they keep their rank, neither ever falls, and both stand still during a suspension.
 - The class count is the classes after the last promotion, up to the grading date. On the day of a
-  promotion, both it and the days in grade are 0.
-- A student is judged eligible exactly when the filter for the rank that they held that day passes on
-  those figures. Reading a rule's text, and giving the filter each figure by its name, are only tested.
-- No change to a record leaves a promotion inside a suspension, whichever was recorded first. That
-  other promotions and suspensions are accepted is only tested.
-- A class that's already in a student's record is refused. A unique key in the database refuses it too.
+  promotion, it and the days and months in grade are all 0.
+- Age is the number of birthdays that they've had.
+- The list leaves out a student's classes from before their rank and after the date. For a record that
+  keeps the rules below, neither that nor the order of its rows changes any of this. That the SQL
+  loads just those rows is only tested.
 
-Only tested: months in grade and age, who is close, what a student lacks, loading and saving records,
-putting the list and the sheet together, who may call each route, and requests that arrive at once.
-test/large_school.py compares the built server's list and sheet for 2,000 students with a day-by-day
-count, and needs `psql`. slow/huge_school.sh does so for 20,000, whose list takes 2 to 3 seconds.
+Rules, once the `filters` library has read their text, which is only tested:
+
+- A rule is accepted exactly when all it does is compare figures with whole numbers from 0 to
+  1,000,000, and the library doesn't find it too deep. None is saved without being accepted.
+- A student is judged eligible exactly when the rule of the rank that they held that day is true of
+  their figures, with each name reading its own figure. src/meaning.stet spells out "true of".
+- A student is told that they lack something exactly when their rank has a rule that they don't pass.
+  They do miss each limit that's named, nobody passes without making up what's listed, and making it
+  up is enough if the limits that they meet stay met. Putting it into words is only tested.
+- They're close exactly when the margin's classes and days would make up what they lack.
+- Judging a student never panics, unless it runs out of stack. That the deepest rule which is accepted
+  doesn't is only tested.
+
+Changes to a record, as it's held in memory:
+
+- No change, including any that's added later, leaves a promotion inside a suspension, a class in the
+  record twice, ranks out of order, or anything dated before the student's start.
+- A class, a suspension, a promotion or a correction is accepted exactly when it keeps those rules and
+  the record has room. It's then in the record, and nothing else has changed. An amendment or a removal
+  needs its row to be there, and changes only that row.
+- Only tested: which reason a refusal gives, the routes' own checks (a date in the future, a rank that
+  doesn't exist, a start before birth), that each route makes the right change, and saving it.
+
+Routes:
+
+- All but `/login` and `/healthz` ask for a signed-in instructor. The list of accounts asks for the
+  head instructor, and so does every route that writes, except those for classes, suspensions and
+  one's own session or password. Checking a password, a token and a role is only tested.
+
+The proofs assume the claims of Stet's libraries, and that the libraries' other code does as it says.
+
+### Checked as it runs
+
+After each change to a record, the server checks that it keeps the rules on promotions and the
+student's start, and that it reads back from the database as it was saved. The database refuses a
+repeated class, two promotions on one day, a start before birth, and a rank that doesn't exist.
+
+### Only tested
+
+- src/model.tests makes random changes through the routes, and compares the saved records, the list
+  and the sheet with a plain day-by-day model. That the sheet says the same as the list isn't proved,
+  and nor is the list's order, or that it has every student.
+- src/roster.tests and src/students.tests race changes that clash, and src/main.tests tries every
+  route as a stranger and as an instructor.
+- test/large_school.py compares the built server's list and sheet for 2,000 students with a day-by-day
+  count, and needs `psql`. slow/huge_school.sh does so for 20,000, whose list takes 2 to 3 seconds.

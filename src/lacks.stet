@@ -22,6 +22,7 @@ pub fn unmet(condition: Condition, figures: Figures) -> Condition? {
   }
 }
 
+// This is a loop because the proof doesn't go through with `filter_map`.
 fn unmet_parts(parts: [Condition], figures: Figures) -> List<Condition> {
   claim result.size == parts.count(part => not is_met(part, figures))
   claim every lacking in result { is_lacking(lacking, figures) }

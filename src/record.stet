@@ -1,4 +1,5 @@
-// A student's record, and the changes that can be made to it.
+// A student's record, and the changes that can be made to it. Each change claims when it's
+// accepted, what it keeps, and that it leaves the rest alone.
 import json { Json }
 import maps
 import sql { Row }
@@ -90,7 +91,6 @@ fn Promotion.agrees_with(self, other: Promotion) -> Bool {
   @precedes(other) or other.precedes(self)
 }
 
-// Each change claims when it's refused, what it keeps, and that it leaves the rest alone.
 pub fn Record.attend(edit self, class: Class) {
   // No class is counted twice.
   claim if (old @classes).any((_, other) => other == class) { fails }

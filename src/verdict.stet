@@ -52,7 +52,7 @@ pub fn judge(record: Record, rules: Map<Level, Rule>, day: Day, margin: Margin) 
     verdict.status is :eligible | :close
   }
 
-  // No record or rule can lose the list.
+  // A panic would lose the whole list. `rule.parse` limits how deep the recursion goes.
   claim never panics except ["deep recursion"]
 
   standing = try standing_on(record, day)
