@@ -87,7 +87,7 @@ A student's figures, for any record and date:
   fill. While they keep their rank, neither ever falls, and both stand still during a suspension.
 - The class count is the classes after the last promotion, up to the grading date. On the day of a
   promotion, it and the days and months in grade are all 0.
-- Age is the number of birthdays that they've had.
+- Age is the number of birthdays that they've had, for any date since they were born.
 - The list leaves out a student's classes from before their rank and after the date. For a record that
   keeps the rules below, neither that nor the order of its rows changes any of this. That the SQL
   loads just those rows is only tested.
