@@ -31,6 +31,12 @@ test "choices, upper limits and negations are explained" {
   expect kim_lacks("false") == ["a rule that can be met"]
 }
 
+test "what's needed along with a choice doesn't read as part of its last option" {
+  expect kim_lacks("(classes >= 48 or age >= 16) and months_in_grade >= 6 or age >= 40") == [
+    "either [[either 3 more classes (has 45 of 48) or age 16 or over (is 11)] and 1 more month in grade (has 5 of 6)] or age 40 or over (is 11)",
+  ]
+}
+
 test "however deep a rule is, it's either refused or explained" {
   for depth in 0..200 {
     text = "(classes > 45 and (age > 11 or ".repeat(depth) + "age > 12" + "))".repeat(depth)
