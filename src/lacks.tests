@@ -66,22 +66,63 @@ fn random_rule(edit rng: random.Rng, depth: Int) -> Text {
   }
 }
 
+fn random_figures(edit rng: random.Rng) -> Figures {
+  Figures {
+    classes: rng.below(5),
+    days_in_grade: rng.below(5),
+    months_in_grade: rng.below(5),
+    age: rng.below(5),
+  }
+}
+
 test "a student lacks nothing exactly when the filter itself passes" (seed: u32) {
   var rng = random.new(seed)
   parsed = rule.parse(random_rule(edit rng, 3))
   for _ in 0..20 {
-    figures = Figures {
-      classes: rng.below(5),
-      days_in_grade: rng.below(5),
-      months_in_grade: rng.below(5),
-      age: rng.below(5),
-    }
-
+    figures = random_figures(edit rng)
     lacking = unmet(parsed.condition, figures)
     expect (lacking is none) == parsed.passes(figures)
     if lacking is some(left) {
       expect not in_words(left, figures).is_empty()
       expect unmet(left, figures) == some(left)  // Nothing that's listed has been met.
+    }
+  }
+}
+
+// Reads the phrases back as a rule, in which `and` binds before `or` unless brackets say otherwise.
+fn read_back(phrases: [Text], figures: Figures) -> rule.Rule {
+  var text = phrases.map(phrase => "({phrase})").join(" and ")
+  for figure in Figure.all {
+    has = figures.get(figure)
+    for bound in -1..=4 {
+      text = text
+        .replace(too_few(figure, has, bound), "{figure.name} >= {bound}")
+        .replace(too_many(figure, has, bound), "{figure.name} < {bound + 1}")
+    }
+  }
+
+  for (words, meaning) in [
+    ("a rule that can be met", "false"),
+    ("either ", ""),
+    ("[", "("),
+    ("]", ")"),
+  ] {
+    text = text.replace(words, meaning)
+  }
+
+  rule.parse(text)
+}
+
+test "the words, read back as a rule, ask for just what's lacking" (seed: u32) {
+  var rng = random.new(seed)
+  parsed = rule.parse(random_rule(edit rng, 4))
+  for _ in 0..10 {
+    now = random_figures(edit rng)
+    lacking = unmet(parsed.condition, now) else continue
+    as_read = read_back(in_words(lacking, now), now)
+    for _ in 0..20 {
+      later = random_figures(edit rng)
+      expect as_read.passes(later) == (unmet(lacking, later) is none)
     }
   }
 }
