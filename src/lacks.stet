@@ -58,16 +58,23 @@ pub fn in_words(lacking: Condition, figures: Figures) -> List<Text> {
     :all_of(parts) => parts.flat_map(part => in_words(part, figures))
     :any_of(parts) => {
       if parts.is_empty() { return ["a rule that can be met"] }
-      ["either {parts.map(part => as_choice(part, figures)).join(" or ")}"]
+      ["either {parts.map(part => as_part(part, figures)).join(" or ")}"]
     }
   }
 }
 
-fn as_choice(choice: Condition, figures: Figures) -> Text {
-  proved require is_lacking(choice, figures)
+// A group inside another is put in brackets, or "a or b and c" could be read in two ways.
+fn as_part(part: Condition, figures: Figures) -> Text {
+  proved require is_lacking(part, figures)
 
-  phrases = in_words(choice, figures).join(" and ")
-  if choice is :all_of(_) | :any_of(_) { "[{phrases}]" } else { phrases }
+  phrases = if part is :all_of(needs) {
+    needs.map(need => as_part(need, figures))
+  } else {
+    in_words(part, figures)
+  }
+
+  words = phrases.join(" and ")
+  if part is :all_of(_) | :any_of(_) { "[{words}]" } else { words }
 }
 
 fn too_few(figure: Figure, has: Int, needs: Int) -> Text {
