@@ -37,6 +37,12 @@ test "what's needed along with a choice doesn't read as part of its last option"
   ]
 }
 
+test "of a list of values, only the nearest on each side is offered" {
+  expect kim_lacks("age in (14, 12, 13, 12)") == ["age 12 or over (is 11)"]
+  expect kim_lacks("classes in (30, 40, 60, 50)")
+    == ["either at most 40 classes (has 45) or 5 more classes (has 45 of 50)"]
+}
+
 test "however deep a rule is, it's either refused or explained" {
   for depth in 0..200 {
     text = "(classes > 45 and (age > 11 or ".repeat(depth) + "age > 12" + "))".repeat(depth)

@@ -142,6 +142,15 @@ def check_list(students, token):
     ]
 
 
+def check_long_rule(token):
+    """A rule that lists as many values as fit mustn't swell the list until it's lost."""
+    values = ",".join(str(classes) for classes in range(400, 897))
+    expect(200, "PUT", "/ranks/10/rule", {"rule": f"classes in ({values})"}, token)
+    for path in ("/eligibility", "/eligibility.csv"):
+        size = len(expect(200, "GET", f"{path}?date={GRADING}", token=token))
+        assert size < 300 * STUDENTS, size
+
+
 def check_full_record(student, token):
     path, day = f"/students/{student['id']}", str(student["started"])
     record = json.loads(expect(200, "GET", path, token=token))
@@ -169,6 +178,7 @@ def main():
         students = [make_student(rng, number) for number in range(1, STUDENTS + 1)]
         import_students(students)
         check_list(students, token)
+        check_long_rule(token)
         check_full_record(students[0], token)
     finally:
         server.terminate()
