@@ -7,6 +7,7 @@ pub fn unmet(condition: Condition, figures: Figures) -> Condition? {
   claim (result is none) == is_met(condition, figures)
   claim if result is some(lacking) { is_lacking(lacking, figures) }
   claim if result is some(lacking) { is_left_of(condition, lacking, figures) }
+  claim if result is some(lacking) { has_no_spare_choice(lacking) }
 
   match condition {
     :at_least(figure, bound) => if figures.get(figure) >= bound { none } else { condition }
@@ -25,7 +26,10 @@ pub fn unmet(condition: Condition, figures: Figures) -> Condition? {
 // This is a loop because the proof doesn't go through with `filter_map`.
 fn unmet_parts(parts: [Condition], figures: Figures) -> List<Condition> {
   claim result.size == parts.count(part => not is_met(part, figures))
-  claim every lacking in result { is_lacking(lacking, figures) }
+  claim every lacking in result {
+    is_lacking(lacking, figures) and has_no_spare_choice(lacking)
+  }
+
   claim every lacking in result {
     any part in parts { is_left_of(part, lacking, figures) }
   }
@@ -103,6 +107,22 @@ pub spec fn is_lacking(lacking: Condition, figures: Figures) -> Bool {
     :all_of(parts) => parts.size > 0 and every part in parts { is_lacking(part, figures) }
     :any_of(parts) => every part in parts { is_lacking(part, figures) }
     :at_least(_, _) | :at_most(_, _) => not is_met(lacking, figures)
+  }
+}
+
+// No choice offers two limits on the same side of one figure, since the nearer would do for both.
+pub spec fn has_no_spare_choice(lacking: Condition) -> Bool {
+  match lacking {
+    :all_of(parts) => every part in parts { has_no_spare_choice(part) }
+    :any_of(parts) => (every part in parts { has_no_spare_choice(part) }) and are_distinct(parts)
+    :at_least(_, _) | :at_most(_, _) => true
+  }
+}
+
+spec fn are_distinct(choices: [Condition]) -> Bool {
+  every figure: Figure {
+    choices.count(choice => choice is :at_least(limited, _) and limited == figure) <= 1
+      and choices.count(choice => choice is :at_most(limited, _) and limited == figure) <= 1
   }
 }
 
