@@ -18,7 +18,9 @@ pub fn unmet(condition: Condition, figures: Figures) -> Condition? {
     }
     :any_of(parts) => {
       left = unmet_parts(parts, figures)
-      if left.size < parts.size { none } else { joined(left, Condition.any_of(left)) }
+      if left.size < parts.size { return none }
+      choices = nearest(left)
+      joined(choices, Condition.any_of(choices))
     }
   }
 }
@@ -44,6 +46,32 @@ fn unmet_parts(parts: [Condition], figures: Figures) -> List<Condition> {
   }
 
   left
+}
+
+// Keeps every group, but only the nearest limit on each side of a figure.
+fn nearest(choices: [Condition]) -> List<Condition> {
+  claim are_distinct(result) and every choice in result { choices.has(choice) }
+  claim every choice in choices {
+    any near in result { near == choice or is_as_near(near, choice) }
+  }
+
+  var kept = List<Condition>()
+  for choice in choices {
+    if kept.any(other => is_as_near(other, choice)) { continue }
+    kept.retain(other => not is_as_near(choice, other))
+    kept.push(choice)
+  }
+
+  kept
+}
+
+// Whether both limit the same side of one figure, and `limit` asks for no more than `other`.
+fn is_as_near(limit: Condition, other: Condition) -> Bool {
+  match (limit, other) {
+    (:at_least(a, low), :at_least(b, other_low)) => a == b and low <= other_low
+    (:at_most(a, high), :at_most(b, other_high)) => a == b and high >= other_high
+    else => false
+  }
 }
 
 // A group of one is just that part, which reads better.

@@ -45,13 +45,13 @@ test "of a list of values, only the nearest on each side is offered" {
 
 test "however deep a rule is, it's either refused or explained" {
   for depth in 0..200 {
-    text = "(classes > 45 and (age > 11 or ".repeat(depth) + "age > 12" + "))".repeat(depth)
+    text = "(classes > 45 and (age > 11 or ".repeat(depth) + "age < 9" + "))".repeat(depth)
     phrases = kim_lacks(text) catch error.Error { status: 400, .. } {
       expect depth > 5
       continue
     }
 
-    expect phrases.join("; ").contains("age 13 or over (is 11)")
+    expect phrases.join("; ").contains("age 8 or under (is 11)")
   }
 }
 
