@@ -95,6 +95,15 @@ test "the list is in order of status, rank and name" {
   })
 }
 
+test "a name with an accent is listed under its letter" {
+  with_server(() => {
+    head = open_school()
+    names = ["Álvaro", "Bo", "Émile", "Emma", "Łukasz", "Øyvind", "Renée", "Reno", "Zoe"]
+    for name in reverse names { _ = enrolled(head, details(name)) }
+    expect summary(head, "date=2026-07-01") == names.map(name => "{name} White no_rule")
+  })
+}
+
 test "the grading date has to be given, and be a real one" {
   with_server(() => {
     head = open_school()
