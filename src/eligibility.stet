@@ -2,6 +2,7 @@
 import csv
 import format { Flat }
 import json { Json }
+import text_search
 import unicode
 import server/db { Tx }
 import server/http { SignedIn }
@@ -91,6 +92,9 @@ fn draw_up(edit tx: Tx, grading: Grading) -> List<Line> {
   })
 
   lines.sorted_by(
-    line => (Int(line.status), line.standing.value.level, unicode.name_key(line.name), line.id)
+    line => (Int(line.status), line.standing.value.level, alphabetical(line.name), line.id)
   )
 }
+
+// A name's place in the list ignores its case, its accents and any spaces around it.
+fn alphabetical(name: Str) -> Text { text_search.fold(unicode.name_key(name)) }
