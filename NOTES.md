@@ -2,6 +2,9 @@
 
 ## Open questions about the spec
 
+- **How is a former head instructor shut out?** They can't be. A new `HEAD_NAME` adds a second head,
+  who can't disable the first, so the old password and sessions keep every right. The alternative is
+  to let one head disable another, which would also let a stolen account lock out the real one.
 - **Can a student who is suspended on the grading date be eligible?** The spec says "exactly when
   the rule passes", so yes. The list marks them as suspended, and their promotion is refused.
 - **Does a class that was attended during a suspension count?** The spec pauses only the clock, so
@@ -9,7 +12,18 @@
 - **Must a student be eligible to be promoted?** The spec doesn't say so. The list advises the
   panel, and the head instructor may promote anyone.
 - **What is "close"?** Here it's being short by no more than 5 classes and 30 days. Whoever asks for
-  the list can choose other margins.
+  the list can choose other margins. It only measures today's shortfall, so a student can be close
+  although they're suspended with no end, or will pass an upper limit on age before they make it up.
+  The alternative is to ask whether the rule could really pass within the margin.
+- **Should a student be told of a limit that they can never get back under?** They are, as in "age 10
+  or under (is 11)", or "at most -1 classes" for `classes != 0`. The alternative is to leave out such
+  a choice when there's another.
+- **When are two entries the same class?** When their day and start time match to the millisecond. So
+  one class that's entered as 18:00 and as 18:01 counts twice. The alternative is a timetable, or a
+  least gap between a student's classes.
+- **Should a rule have a limit on its parts?** Only its text is limited, and each part that a student
+  misses is spelled out for them. With 20,000 students, a rule of 125 groups like `age in (0, 99)` is
+  saved, and the list then fails with 507 until it's replaced. With 50 groups it works.
 
 ## Rules that must always hold
 
@@ -36,8 +50,9 @@
 - A list for a past date shows the ranks and figures of that day, under the rules that are saved now.
   It leaves out students who hadn't started.
 - A list for a future date counts the days until then, but only the classes that are recorded.
-- Being close measures the shortfall, and ignores suspensions that are still to be served.
-- The list is in order of status, then rank from the lowest, then name.
+- Where a rule offers several limits on the same side of a figure, as `in (…)` does, a student is told
+  only of the nearest. So an 11-year-old lacks "age 12 or over" under `age in (12, 13)`.
+- The list is in order of status, then rank from the lowest, then name, ignoring case and accents.
 - A class, a promotion or a start can't be dated in the future, though a suspension can. The school's
   time zone isn't known, so a day has begun once it has anywhere.
 - Nothing in a record is dated before the student's start. Each promotion is later and higher than the
@@ -46,6 +61,7 @@
 - Removing a student deletes their whole record. A rank that's in any record can't be removed.
 - An instructor who forgets their password is disabled and given a new account. A head instructor who
   does starts the server with a new `HEAD_NAME`, and the old account stays.
+- `/healthz` says that the server is up, even if its database isn't.
 - Sizes: dates are in the years 1900 to 2999, and levels are 0 to 1,000. A rule has up to 2,000 bytes,
   and its numbers are 0 to 1,000,000. A record has up to 20,000 classes and 500 suspensions. The
   margins for being close go up to 1,000 classes and 3,660 days.

@@ -88,9 +88,9 @@ A student's figures, for any record and date:
 - The class count is the classes after the last promotion, up to the grading date. On the day of a
   promotion, it and the days and months in grade are all 0.
 - Age is the number of birthdays that they've had, for any date since they were born.
-- The list leaves out a student's classes from before their rank and after the date. For a record that
-  keeps the rules below, neither that nor the order of its rows changes any of this. That the SQL
-  loads just those rows is only tested.
+- To be quick, the list loads only the classes from the start of a student's rank up to the date. For
+  a record that keeps the rules below, that gives the same figures as the whole record, in any order.
+  That the SQL loads just those rows is only tested.
 
 Rules, once the `filters` library has read their text, which is only tested:
 
@@ -98,17 +98,20 @@ Rules, once the `filters` library has read their text, which is only tested:
   1,000,000, and the library doesn't find it too deep. None is saved without being accepted.
 - A student is judged eligible exactly when the rule of the rank that they held that day is true of
   their figures, with each name reading its own figure. src/meaning.stet spells out "true of".
+  That the list passes in the saved rules, and the date and margins that were asked for, is only tested.
 - A student is told that they lack something exactly when their rank has a rule that they don't pass.
   They do miss each limit that's named, nobody passes without making up what's listed, and making it
-  up is enough if the limits that they meet stay met. Putting it into words is only tested.
-- They're close exactly when the margin's classes and days would make up what they lack.
+  up is enough if the limits that they meet stay met. A choice never offers two limits on the same side
+  of one figure. Putting it into words is only tested.
+- They're close exactly when the margin's classes and days would make up what they lack. That doesn't
+  promise that they'll pass by then, since they may be suspended, or go over an upper limit.
 - Judging a student never panics, unless it runs out of stack. That the deepest rule which is accepted
   doesn't is only tested.
 
 Changes to a record, as it's held in memory:
 
-- No change, including any that's added later, leaves a promotion inside a suspension, a class in the
-  record twice, ranks out of order, or anything dated before the student's start.
+- No change, including any that's added later, leaves a promotion inside a suspension, two classes with
+  the same day and start time, ranks out of order, or anything dated before the student's start.
 - A class, a suspension, a promotion or a correction is accepted exactly when it keeps those rules and
   the record has room. It's then in the record, and nothing else has changed. An amendment or a removal
   needs its row to be there, and changes only that row.
@@ -134,6 +137,8 @@ repeated class, two promotions on one day, a start before birth, and a rank that
 - src/model.tests makes random changes through the routes, and compares the saved records, the list
   and the sheet with a plain day-by-day model. That the sheet says the same as the list isn't proved,
   and nor is the list's order, or that it has every student.
+- src/lacks.tests reads the words for what a student lacks back as a rule, and checks that they ask
+  for the same.
 - src/roster.tests and src/students.tests race changes that clash, and src/main.tests tries every
   route as a stranger and as an instructor.
 - test/large_school.py compares the built server's list and sheet for 2,000 students with a day-by-day
