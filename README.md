@@ -142,4 +142,4 @@ repeated class, two promotions on one day, a start before birth, and a rank that
 - src/roster.tests and src/students.tests race changes that clash, and src/main.tests tries every
   route as a stranger and as an instructor.
 - test/large_school.py compares the built server's list and sheet for 2,000 students with a day-by-day
-  count, and needs `psql`. slow/huge_school.sh does so for 20,000, whose list takes 2 to 3 seconds.
+  count, and needs `psql`. slow/huge_school.sh does so for 20,000, whose list takes 2 to 4 seconds.
