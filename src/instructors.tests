@@ -1,6 +1,11 @@
 import keys
-import server/scenarios
-import ./school { credentials, hire, signed_in, password_of, school_keys, try_login, with_server }
+import server/db
+import server/scenarios { TestClient, start }
+import server/test_db
+import ./school {
+  attend, credentials, details, enrolled, hire, open_school, password_of, put_rule, school_keys,
+  signed_in, try_login, with_server,
+}
 
 with scenarios
 with Keys, keys.KeyChecks = school_keys()
@@ -53,5 +58,60 @@ test "logging out ends a session, and a new password ends them all" {
     expect desk.get("/instructors").status() == 401
     expect try_login("sensei", password_of("sensei")).status() == 401
     expect try_login("sensei", "a much better one").status() == 200
+  })
+}
+
+fn restart_with_head(name: Str) {
+  start(["HEAD_NAME={name}", "HEAD_PASSWORD={password_of(name)}"])
+}
+
+// Returns each account as "name role", followed by "disabled" if it is.
+fn staff_list(head: TestClient) -> List<Text> {
+  listed = head.get("/instructors")
+  expect listed.status() == 200
+  List.filled_by(listed.int_at("items.size"), i => {
+    mark = if listed.json_at("items.{i}.disabled") == "true" { " disabled" } else { "" }
+    "{listed.text_at("items.{i}.name")} {listed.int_at("items.{i}.role")}{mark}"
+  })
+}
+
+test "a new head instructor shuts out the former one, and may take them back as an instructor" {
+  with_server(() => {
+    sensei = open_school()
+    (ana, kim) = (hire(sensei, "ana"), enrolled(sensei, details("Kim")))
+    restart_with_head("shihan")
+    expect put_rule(sensei, 10, "age >= 12").status() == 401
+    expect try_login("sensei", password_of("sensei")).status() == 403
+    expect ana.get("/students").status() == 200
+    shihan = signed_in("shihan")
+    expect staff_list(shihan) == ["sensei 0 disabled", "ana 0", "shihan 1"]
+
+    listed = shihan.get("/instructors")
+    expect shihan.post("/instructors/{listed.text_at("items.2.id")}/disable", "").status() == 403
+    expect shihan.post("/instructors/{listed.text_at("items.0.id")}/enable", "").status() == 204
+    expect sensei.get("/students").status() == 401  // The old session doesn't come back.
+    returned = signed_in("sensei")
+    expect attend(returned, kim, "2026-01-05").status() == 201
+    expect put_rule(returned, 10, "age >= 12").status() == 403
+
+    for name in ["sensei", "ana"] {
+      restart_with_head(name)
+      expect staff_list(shihan) == ["sensei 0", "ana 0", "shihan 1"]
+    }
+  })
+}
+
+test "data that has several heads keeps only the latest, whichever of them the settings name" {
+  named = each("sensei", "shihan")
+  with_server(() => {
+    sensei = open_school()
+    (kyoshi, shihan, ana) = (hire(sensei, "kyoshi"), hire(sensei, "shihan"), hire(sensei, "ana"))
+    with db.Pool = db.new_pool(), db.Db = test_db.of_scene() {
+      _ = db.execute("update st_member set role = 1 where name in ('kyoshi', 'shihan')")
+    }
+
+    restart_with_head(named)
+    expect staff_list(shihan) == ["sensei 0 disabled", "kyoshi 0 disabled", "shihan 1", "ana 0"]
+    expect [sensei, kyoshi, ana].map(client => client.get("/students").status()) == [401, 401, 200]
   })
 }
