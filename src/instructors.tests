@@ -1,7 +1,10 @@
 import keys
-import server/db
-import server/scenarios { TestClient, start }
+import random
+import server/db { Schema }
+import server/scenarios { TestClient, move_clock, run_command, start }
 import server/test_db
+import ./database
+import ./main
 import ./school {
   attend, credentials, details, enrolled, hire, open_school, password_of, put_rule, school_keys,
   signed_in, try_login, with_server,
@@ -86,9 +89,8 @@ test "a new head instructor shuts out the former one, and may take them back as 
     shihan = signed_in("shihan")
     expect staff_list(shihan) == ["sensei 0 disabled", "ana 0", "shihan 1"]
 
-    listed = shihan.get("/instructors")
-    expect shihan.post("/instructors/{listed.text_at("items.2.id")}/disable", "").status() == 403
-    expect shihan.post("/instructors/{listed.text_at("items.0.id")}/enable", "").status() == 204
+    expect shihan.post("{path_of(shihan, "shihan")}/disable", "").status() == 403
+    expect shihan.post("{path_of(shihan, "sensei")}/enable", "").status() == 204
     expect sensei.get("/students").status() == 401  // The old session doesn't come back.
     returned = signed_in("sensei")
     expect attend(returned, kim, "2026-01-05").status() == 201
@@ -113,5 +115,56 @@ test "data that has several heads keeps only the latest, whichever of them the s
     restart_with_head(named)
     expect staff_list(shihan) == ["sensei 0 disabled", "kyoshi 0 disabled", "shihan 1", "ana 0"]
     expect [sensei, kyoshi, ana].map(client => client.get("/students").status()) == [401, 401, 200]
+  })
+}
+
+test "the head instructor is always the one whom the settings added last" (seed: u32) {
+  set_time_limit(2m)
+  with_server(() => {
+    var rng = random.new(seed), head = "sensei", expected = Map<Text, Text>()
+    expected[head] = "sensei 1"
+    for _ in 0..8 {
+      name = ["sensei", "shihan", "kyoshi", "ana", "bo"][rng.below(5)]
+      if rng.below(2) == 0 {
+        move_clock(1h * (rng.below(3) - 1))  // The next start may be on a machine that's behind.
+        restart_with_head(name)
+        if not expected.has(name) {
+          expected[head] = "{head} 0 disabled"
+          expected[name] = "{name} 1"
+          head = name
+        }
+      } else if expected.has(name) {
+        (client, verb) = (signed_in(head), ["enable", "disable"][rng.below(2)])
+        reply = client.post("{path_of(client, name)}/{verb}", "")
+        expect reply.status() == if name == head { 403 } else { 204 }
+        if name != head {
+          expected[name] = if verb == "enable" { "{name} 0" } else { "{name} 0 disabled" }
+        }
+      } else {
+        _ = hire(signed_in(head), name)
+        expected[name] = "{name} 0"
+      }
+
+      expect staff_list(signed_in(head)).sorted() == expected.values().sorted()
+    }
+  })
+}
+
+fn path_of(head: TestClient, name: Str) -> Text {
+  at = staff_list(head).find_where(line => line.starts_with("{name} ")) else panic("not listed")
+  "/instructors/{head.get("/instructors").text_at("items.{at}.id")}"
+}
+
+test "the server doesn't start without a head instructor" {
+  test_db.run(main.main, database.Migrations.steps, autostart: false, () => {
+    ended = run_command("")
+    expect ended.exit_code == 2 and ended.stderr.contains("HEAD_NAME")
+  })
+}
+
+test "the settings needn't name a head instructor who has been added" {
+  with_server(() => {
+    start(["HEAD_NAME=", "HEAD_PASSWORD="])
+    expect staff_list(signed_in("sensei")) == ["sensei 1"]
   })
 }
