@@ -2,9 +2,6 @@
 
 ## Open questions about the spec
 
-- **How is a former head instructor shut out?** They can't be. A new `HEAD_NAME` adds a second head,
-  who can't disable the first, so the old password and sessions keep every right. The alternative is
-  to let one head disable another, which would also let a stolen account lock out the real one.
 - **Can a student who is suspended on the grading date be eligible?** The spec says "exactly when
   the rule passes", so yes. The list marks them as suspended, and their promotion is refused.
 - **Does a class that was attended during a suspension count?** The spec pauses only the clock, so
@@ -37,6 +34,7 @@
 6. The panel's sheet says the same as the list.
 7. Only instructors see or record anything, and only the head instructor saves rules, promotes
    students and manages accounts.
+8. Once the server has started, exactly one account has the head instructor's rights.
 
 ## Other rules
 
@@ -60,7 +58,9 @@
 - A student who joins with a rank is enrolled at it, with the day that they reached it as their start.
 - Removing a student deletes their whole record. A rank that's in any record can't be removed.
 - An instructor who forgets their password is disabled and given a new account. A head instructor who
-  does starts the server with a new `HEAD_NAME`, and the old account stays.
+  does starts the server with a new `HEAD_NAME`.
+- Data with several heads keeps the one who was added last, by the clocks of the machines that added
+  them, whichever of them `HEAD_NAME` names.
 - `/healthz` says that the server is up, even if its database isn't.
 - Sizes: dates are in the years 1900 to 2999, and levels are 0 to 1,000. A rule has up to 2,000 bytes,
   and its numbers are 0 to 1,000,000. A record has up to 20,000 classes and 500 suspensions. The

@@ -12,8 +12,13 @@ Build it with `stet release`, which writes the server to out/. It takes these se
 | Setting | What it is |
 |-|-|
 | `DATABASE_URL` | A database on Postgres 14 or later. The server creates its tables. |
-| `HEAD_NAME`, `HEAD_PASSWORD` | The head instructor's account, which is added at the first start. |
+| `HEAD_NAME`, `HEAD_PASSWORD` | The head instructor's account. The server doesn't start until it has one. |
 | `HOST`, `PORT`, `HOSTS` | Where it listens (127.0.0.1:8080 by default), and the names that it answers to. |
+
+A school has one head instructor, whom no route can disable. To replace them, start the server with a
+new `HEAD_NAME`. The former head becomes an ordinary instructor, disabled, and their sessions end. The
+new head may enable them. A `HEAD_NAME` that already has an account, even a former head's, gives it
+nothing.
 
 With `HEAD_NAME` and `HEAD_PASSWORD` set in your shell too:
 
@@ -139,6 +144,8 @@ repeated class, two promotions on one day, a start before birth, and a rank that
   and nor is the list's order, or that it has every student.
 - src/lacks.tests reads the words for what a student lacks back as a rule, and checks that they ask
   for the same.
+- src/instructors.tests checks that there's just one head instructor, and the right one, after random
+  starts and changes to accounts, and after two copies start at once.
 - src/roster.tests and src/students.tests race changes that clash, and src/main.tests tries every
   route as a stranger and as an instructor.
 - test/large_school.py compares the built server's list and sheet for 2,000 students with a day-by-day

@@ -1,5 +1,6 @@
 // Instructors' accounts and sessions.
 import json { Json }
+import settings
 import server/account
 import server/db { Tx }
 import server/http { Anyone, NoLimit, Request, Response, SignedIn, Staff }
@@ -11,6 +12,33 @@ pub const accounts = members_sql.Accounts {}
 
 // Every other instructor has role 0.
 pub const head_role = 1
+
+// Leaves the school with one head instructor, who is the one that the settings added last.
+pub fn settle_head() {
+  // A new head takes over as they're added, so it doesn't matter if this machine's clock is behind.
+  former = head_ids()
+  members.add_admin_from_env_with("HEAD_NAME", "HEAD_PASSWORD", accounts, head_role, (tx, _) => {
+    retire(edit tx, former)
+  })
+
+  // There may be several in an earlier version's data, or if two copies have each just added one.
+  var heads = head_ids()
+  _ = heads.pop() else fail settings.invalid("HEAD_NAME", "has to be set at the first start")
+  if not heads.is_empty() { db.transaction(tx => retire(edit tx, heads)) }
+}
+
+// In the order that they joined, by the clocks of the machines that added them.
+fn head_ids() -> List<Text> {
+  members_sql.list().items.filter(member => member.role >= head_role).map(member => member.id)
+}
+
+// Makes each an ordinary instructor, and disables them, which ends their sessions.
+fn retire(edit tx: Tx, ids: [Text]) {
+  for id in ids {
+    members.set_role(edit tx, id, 0, members.allowed_by_app(), accounts)
+    members.disable(edit tx, id, members.allowed_by_app(), accounts)
+  }
+}
 
 pub fn add_routes(edit router: http.Router<Text>) {
   router.with(members.slow, group => {

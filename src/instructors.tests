@@ -1,7 +1,7 @@
 import keys
 import random
 import server/db { Schema }
-import server/scenarios { TestClient, move_clock, run_command, start }
+import server/scenarios { TestClient, move_clock, run_command, start, start_command, wait }
 import server/test_db
 import ./database
 import ./main
@@ -153,6 +153,24 @@ test "the head instructor is always the one whom the settings added last" (seed:
 fn path_of(head: TestClient, name: Str) -> Text {
   at = staff_list(head).find_where(line => line.starts_with("{name} ")) else panic("not listed")
   "/instructors/{head.get("/instructors").text_at("items.{at}.id")}"
+}
+
+test "when copies start at once with different new heads, one head is left" {
+  with_server(() => {
+    names = ["kyoshi", "sensei", "shihan"]
+    copies = List.filled_by(names.size, i => {
+      start_command("HEAD_NAME={names[i]} HEAD_PASSWORD='{password_of(names[i])}' PORT={9000 + i}")
+    })
+
+    wait(1m)
+    expect copies.all(process => process.exit_code() is none)
+    head = names.first_where(name => try_login(name, password_of(name)).status() == 200)
+      else panic("no head can log in")
+    expect head != "sensei"
+    expect staff_list(signed_in(head)).sorted() == names.map(name => {
+      if name == head { "{name} 1" } else { "{name} 0 disabled" }
+    })
+  })
 }
 
 test "the server doesn't start without a head instructor" {

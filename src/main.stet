@@ -8,7 +8,6 @@ import server/account
 import server/config
 import server/db { Db }
 import server/http
-import server/members
 import server/members_sql
 import server/session
 import server/session_sql
@@ -82,7 +81,7 @@ fn main() {
   opened.migrate<database.Migrations>()
 
   with Db = opened, session.Sessions = session_sql.in_db() {
-    members.add_admin_from_env("HEAD_NAME", "HEAD_PASSWORD", accounts, role: head_role)
+    instructors.settle_head()
     cores.each(config.core_count(port), _ => {
       http.serve(
         host,
