@@ -1,6 +1,8 @@
 import keys
 import tasks
+import server/db
 import server/scenarios { Reply }
+import server/test_db
 import ./school {
   attend, details, enrolled, hire, open_school, promoted, school_keys, span, suspended, with_server,
 }
@@ -61,6 +63,46 @@ test "a class is recorded once, and can be taken back" {
     expect ana.delete("{lee}/classes/{evening}").status() == 404
     expect ana.delete("{kim}/classes/{evening}").status() == 204
     expect ana.get(kim).int_at("classes.size") == 1
+  })
+}
+
+test "a class that starts within 30 minutes of another that day is the same class" {
+  with_server(() => {
+    head = open_school()
+    (kim, lee) = (enrolled(head, details("Kim")), enrolled(head, details("Lee")))
+    expect attend(head, kim, "2026-01-05", "18:00").status() == 201
+    for time in ["18:01", "17:31", "18:29:59", "17:30:00.001"] {
+      expect is_refused(attend(head, kim, "2026-01-05", time), 409, "already_recorded")
+    }
+
+    for time in ["18:30", "17:30"] { expect attend(head, kim, "2026-01-05", time).status() == 201 }
+    expect head.get(kim).int_at("classes.size") == 3
+
+    // Another student's class, or another day's, is never in the way.
+    expect attend(head, lee, "2026-01-05", "18:01").status() == 201
+    expect attend(head, lee, "2026-01-05", "23:50").status() == 201
+    expect attend(head, lee, "2026-01-06", "00:05").status() == 201
+  })
+}
+
+test "classes that an earlier version saved a minute apart still count, and block nothing" {
+  with_server(() => {
+    head = open_school()
+    kim = enrolled(head, details("Kim"))
+    with db.Pool = db.new_pool(), db.Db = test_db.of_scene() {
+      _ = db.execute(db.unchecked("""
+        insert into attendance (student_id, day, starts_at)
+        values (1, '2026-01-05', '18:00'), (1, '2026-01-05', '18:01')
+        """))
+    }
+
+    expect head.get("/eligibility?date=2026-02-01").int_at("students.0.figures.classes") == 2
+    expect attend(head, kim, "2026-01-05", "19:00").status() == 201
+    expect suspended(head, kim, "2026-03-01", "2026-03-10").status() == 201
+    expect promoted(head, kim, "2026-06-01", 20).status() == 201
+    expect head.put(kim, details("Kimberly")).status() == 204
+    expect head.delete("{kim}/classes/{head.get(kim).int_at("classes.1.id")}").status() == 204
+    expect head.get(kim).int_at("classes.size") == 2
   })
 }
 
