@@ -23,7 +23,7 @@ const days: List<Text> = [
 const levels = [10, 20, 30]
 
 // Dates are kept as text, which sorts as they do.
-data Attended { id: Int, day: Text, starts_at: Text }
+data Attended { id: Int, day: Text, minute: Int }
 data Barred { id: Int, first: Text, last: Text? }
 data Reached { id: Int, day: Text, level: Int }
 
@@ -34,6 +34,10 @@ data Pupil {
   classes: List<Attended> = [],
   suspensions: List<Barred> = [],
   promotions: List<Reached> = [],
+}
+
+fn Attended.is_near(self, other: Attended) -> Bool {
+  @day == other.day and (@minute - other.minute).abs() < 30
 }
 
 fn Barred.covers(self, day: Str) -> Bool { @first <= day and day <= (@last else "9999") }
@@ -47,7 +51,7 @@ fn Pupil.makes_sense(self) -> Bool {
     if ranks[i - 1].day >= ranks[i].day or ranks[i - 1].level >= ranks[i].level { return false }
   }
 
-  Set.of(@classes.map(class => (class.day, class.starts_at))).size == @classes.size
+  @classes.all(class => @classes.count(other => class.is_near(other)) == 1)
     and @classes.all(class => class.day >= @started)
     and @suspensions.all(barred => barred.first >= @started)
     and @promotions.all(rank => not @is_barred(rank.day))
@@ -90,9 +94,9 @@ fn Pupil.change(edit self, head: TestClient, edit rng: random.Rng) -> Reply? {
   last: Text? = days.get(at + rng.below(3))
   match rng.below(14) {
     0..=4 => {
-      starts_at = ["09:00", "18:00"][rng.below(2)]
-      reply = attend(head, @path, day, starts_at)
-      @classes.push(Attended { id: new_id(reply), day, starts_at })
+      minute = [0, 1, 30, 59][rng.below(4)]
+      reply = attend(head, @path, day, "18:{minute.zero_pad(2)}")
+      @classes.push(Attended { id: new_id(reply), day, minute })
       reply
     }
     5 | 6 => {

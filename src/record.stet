@@ -186,6 +186,12 @@ pub fn Record.correct(edit self, student: Student) {
 
 // The rest is for the claims. It calls none of the helpers above, so a slip in one is caught.
 
+// They start on the same day, less than 30 minutes apart.
+pub spec fn is_same_class(a: Class, b: Class) -> Bool {
+  apart = a.starts_at.ms_since_midnight() - b.starts_at.ms_since_midnight()
+  a.day == b.day and -1_800_000 < apart < 1_800_000
+}
+
 spec fn suspension_fits(record: Record, suspension: Suspension) -> Bool {
   not is_before(suspension.first_day, record.student.started_on)
     and every _, promotion in record.promotions {

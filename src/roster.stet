@@ -9,7 +9,7 @@ import server/db_group
 import server/row
 import server/tables
 import ./dates { Day }
-import ./record { Class, Promotion, Record, Refusal, Student }
+import ./record { Class, Promotion, Record, Refusal, Student, is_same_class }
 import ./suspension { Suspension, is_within }
 
 pub type Students {}
@@ -141,6 +141,18 @@ fn keep_rules(edit record: Record, change: pure fn(edit Record) fails Refusal) {
 
   // No class is in a record twice.
   claim if succeeds and has_each_class_once(old record) { has_each_class_once(record) }
+
+  // Two entries for one class are only ever both there if they both already were.
+  claim if succeeds {
+    every id, class in record.classes {
+      every other_id, other in record.classes {
+        if id != other_id and is_same_class(class, other) {
+          (old record.classes).get(id) == some(class)
+            and (old record.classes).get(other_id) == some(other)
+        }
+      }
+    }
+  }
 
   change(edit record)
 }

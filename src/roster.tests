@@ -10,7 +10,7 @@ with fake_net.Network = test_db.network(),
   Net = fake_net.FakeNet {},
   test_db.TestDb = test_db.new(database.Migrations.steps, existing: [])
 
-type Change = promote | suspend | extend_suspension | attend | start_later
+type Change = promote | suspend | extend_suspension | attend | attend_a_minute_later | start_later
 
 fn march(day: Int) -> Day { Date.of(2026, 3, day) else panic("not a date") }
 
@@ -30,6 +30,8 @@ fn Record.apply(edit self, change: Change) {
     :extend_suspension =>
       @amend_suspension(1, Suspension { first_day: march(4), last_day: march(20) })
     :attend => @attend(Class { day: march(5), starts_at: TimeOfDay.from_ms_since_midnight(0) })
+    :attend_a_minute_later =>
+      @attend(Class { day: march(5), starts_at: TimeOfDay.from_ms_since_midnight(60_000) })
     :start_later => @correct(kim(march(6)))
   }
 }
@@ -40,6 +42,7 @@ test "of two changes that clash, one is saved and the other refused, in any orde
     [:promote, :extend_suspension],
     [:promote, :promote],
     [:attend, :attend],
+    [:attend, :attend_a_minute_later],
     [:attend, :start_later],
   )
   test_db.connect(connection => with db.Pool = db.new_pool(), db.Db = connection {
