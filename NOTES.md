@@ -15,9 +15,6 @@
 - **Should a student be told of a limit that they can never get back under?** They are, as in "age 10
   or under (is 11)", or "at most -1 classes" for `classes != 0`. The alternative is to leave out such
   a choice when there's another.
-- **When are two entries the same class?** When their day and start time match to the millisecond. So
-  one class that's entered as 18:00 and as 18:01 counts twice. The alternative is a timetable, or a
-  least gap between a student's classes.
 - **Should a rule have a limit on its parts?** Only its text is limited, and each part that a student
   misses is spelled out for them. With 20,000 students, a rule of 125 groups like `age in (0, 99)` is
   saved, and the list then fails with 507 until it's replaced. With 50 groups it works.
@@ -30,7 +27,8 @@
    never takes away time that was served, and overlapping suspensions never cost a day twice.
 3. A promotion starts the new rank with no time in grade and no classes.
 4. No promotion is dated inside a suspension, whichever of the two was recorded first.
-5. No class is counted twice.
+5. No class is ever accepted less than 30 minutes from another of that student's on that day, even
+   when both are sent at once.
 6. The panel's sheet says the same as the list.
 7. Only instructors see or record anything, and only the head instructor saves rules, promotes
    students and manages accounts.
@@ -43,6 +41,8 @@
 - A suspension that would cover a promotion is refused. To record it, remove the promotion first.
 - A class on the day of a promotion belongs to the rank before. One on the day that the student
   started, or on the grading date, counts.
+- Classes that an earlier version saved less than 30 minutes apart stay, each counts, and they block no
+  other change to the record.
 - A month or a year is whole once its day of the month is reached. So six months from August 31 are
   up on March 1, as is the birthday of someone born on February 29 in a common year.
 - A list for a past date shows the ranks and figures of that day, under the rules that are saved now.

@@ -76,6 +76,9 @@ All but `/login` and `/healthz` need a bearer token. Only the head instructor ma
 | **`POST /students/:id/promotions`, `DELETE …/promotions/:id`** | `day`, `level` |
 | `GET /eligibility`, `GET /eligibility.csv` | `date`, and optionally `close_classes` and `close_days` |
 
+A class that starts less than 30 minutes before or after another of that student's on the same day
+gets 409 `already_recorded`. Exactly 30 minutes apart is two classes.
+
 It's safe to send a change to a rank or a student again with the same `idempotency-key` header.
 NOTES.md has the smaller rules, and the choices that were made where SPEC.md is silent.
 
@@ -117,6 +120,7 @@ Changes to a record, as it's held in memory:
 
 - No change, including any that's added later, leaves a promotion inside a suspension, two classes with
   the same day and start time, ranks out of order, or anything dated before the student's start.
+  Nor does any put a class less than 30 minutes from another on that day.
 - A class, a suspension, a promotion or a correction is accepted exactly when it keeps those rules and
   the record has room. It's then in the record, and nothing else has changed. An amendment or a removal
   needs its row to be there, and changes only that row.
@@ -134,8 +138,8 @@ The proofs assume the claims of Stet's libraries, and that the libraries' other 
 ### Checked as it runs
 
 After each change to a record, the server checks that it keeps the rules on promotions and the
-student's start, and that it reads back from the database as it was saved. The database refuses a
-repeated class, two promotions on one day, a start before birth, and a rank that doesn't exist.
+student's start, and that it reads back from the database as it was saved. The database refuses an
+exact repeat of a class, two promotions on one day, a start before birth, and a rank that doesn't exist.
 
 ### Only tested
 

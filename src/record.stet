@@ -30,6 +30,9 @@ pub data Record {
 const max_classes = 20_000  // That's a class a day for over 50 years.
 const max_suspensions = 500
 
+// Two entries that start closer together than this, on one day, are for the same class.
+const least_class_gap = 30m
+
 pub table Refusal  | status: u16 | message: Literal {
   not_found        | 404         | "That isn't in the student's record."
   before_start     | 409         | "That would put something before the student's start."
@@ -39,7 +42,8 @@ pub table Refusal  | status: u16 | message: Literal {
   record_full      | 409         | "The student's record has no room for more of those."
 }
 
-// What's true of every saved record.
+// What's true of every saved record. The gap between classes isn't, since earlier versions had
+// none.
 pub fn Record.is_valid(self) -> Bool {
   @follows_start_of(@student)
     and @promotions.all((_, promotion) => @student.first_rank().precedes(promotion))
@@ -91,19 +95,24 @@ fn Promotion.agrees_with(self, other: Promotion) -> Bool {
   @precedes(other) or other.precedes(self)
 }
 
+fn Class.clashes_with(self, other: Class) -> Bool {
+  apart = @starts_at.ms_since_midnight() - other.starts_at.ms_since_midnight()
+  @day == other.day and apart.abs() < least_class_gap.ms()
+}
+
 pub fn Record.attend(edit self, class: Class) {
   // No class is counted twice.
   claim if (old @classes).any((_, other) => other == class) { fails }
 
   claim succeeds
     == (not is_before(class.day, old @student.started_on)
-      and not (old @classes).values().has(class)
+      and (every _, other in old @classes { not is_same_class(other, class) })
       and old @classes.size < 20_000)
   claim if succeeds { is_added(old @classes, @classes, class) }
   claim identical(self, Record { ..old self, classes: @classes })
 
   if not @student.has_started_by(class.day) { fail Refusal.before_start }
-  if @classes.any((_, other) => other == class) { fail Refusal.already_recorded }
+  if @classes.any((_, other) => other.clashes_with(class)) { fail Refusal.already_recorded }
   if @classes.size >= max_classes { fail Refusal.record_full }
   maps.add(edit @classes, class)
 }
