@@ -2,7 +2,8 @@ import csv
 import keys
 import server/scenarios { TestClient, kill, start }
 import ./school {
-  attend, details, enrolled, open_school, promoted, put_rule, school_keys, suspended, with_server,
+  attend, details, enrolled, open_school, promoted, put_rule, school_keys, span, suspended,
+  with_server,
 }
 
 with scenarios
@@ -140,6 +141,47 @@ test "a student is close if 5 more classes and 30 more days would make up all th
     }
 
     expect head.get("/eligibility?date=2026-06-01&close_days=-1").status() == 400
+  })
+}
+
+test "a student isn't close on days that they'll spend suspended" {
+  with_server(() => {
+    head = open_school()
+    _ = put_rule(head, 10, "days_in_grade >= 180")
+    kim = enrolled(head, details("Kim", born_on: "2012-05-01"))
+    path = "{kim}/suspensions/{suspended(head, kim, "2026-06-20").int_at("id")}"
+    expect summary(head, "date=2026-12-01") == ["Kim White not_yet"]
+    expect head.get("/eligibility?date=2026-12-01").json_at("students.0.lacks")
+      == `["10 more days in grade (has 170 of 180)"]`
+    for (last_day, status) in [("2026-12-21", "not_yet"), ("2026-12-20", "close")] {
+      _ = head.put(path, span("2026-06-20", last_day))
+      expect summary(head, "date=2026-12-01") == ["Kim White {status}"]
+    }
+
+    // A suspension that's still to come counts too.
+    _ = head.put(path, span("2026-06-25", "2026-07-31"))
+    expect summary(head, "date=2026-06-20") == ["Kim White not_yet"]
+    expect summary(head, "date=2026-06-20&close_days=46") == ["Kim White not_yet"]
+    expect summary(head, "date=2026-06-20&close_days=47") == ["Kim White close"]
+  })
+}
+
+test "a suspension stops the margin's months, but not its classes or a birthday" {
+  with_server(() => {
+    head = open_school()
+    kim = enrolled(head, details("Kim", born_on: "2014-07-01"))
+    _ = (promoted(head, kim, "2026-06-10", 20), suspended(head, kim, "2026-06-11"))
+
+    // She's judged at White, whose clock would stop 20 days short of six months.
+    for (text, query, status) in [
+      ("months_in_grade >= 6", "date=2026-06-01", "not_yet"),
+      ("days_in_grade >= 161", "date=2026-06-01", "close"),
+      ("days_in_grade >= 162", "date=2026-06-01&close_days=3660", "not_yet"),
+      ("classes >= 5 and age >= 12", "date=2026-06-01", "close"),
+    ] {
+      _ = put_rule(head, 10, text)
+      expect summary(head, query) == ["Kim White {status}"]
+    }
   })
 }
 
