@@ -198,6 +198,20 @@ pub proof fn suspension_pauses_time_in_grade(record: Record, earlier: Day, later
   }
 }
 
+// A suspended day never brings a student closer. The margin gives them just the days in grade that
+// they'll have when it ends, if they keep their rank.
+pub proof fn margin_keeps_to_the_clock(record: Record, day: Day, margin: Margin) {
+  spec (suspensions, end) = (record.suspensions.values(), day.day_number() + margin.days)
+  claim if standing_on(record, day) is some(now) {
+    now.figures_after(margin, record.student.born_on, day).days_in_grade
+      == free_days(suspensions, now.since.day_number(), end)
+  }
+
+  if standing_on(record, day) is some(now) {
+    clock_only_pauses(suspensions, now.since.day_number(), day.day_number(), end)
+  }
+}
+
 spec fn is_suspended_between(record: Record, earlier: Day, later: Day) -> Bool {
   every day in earlier.day_number()..later.day_number() {
     any _, suspension in record.suspensions { is_within(suspension, day) }
