@@ -8,10 +8,6 @@
   it's recorded, and it counts.
 - **Must a student be eligible to be promoted?** The spec doesn't say so. The list advises the
   panel, and the head instructor may promote anyone.
-- **What is "close"?** Here it's being short by no more than 5 classes and 30 days. Whoever asks for
-  the list can choose other margins. It only measures today's shortfall, so a student can be close
-  although they're suspended with no end, or will pass an upper limit on age before they make it up.
-  The alternative is to ask whether the rule could really pass within the margin.
 - **Should a student be told of a limit that they can never get back under?** They are, as in "age 10
   or under (is 11)", or "at most -1 classes" for `classes != 0`. The alternative is to leave out such
   a choice when there's another.
@@ -33,6 +29,7 @@
 7. Only instructors see or record anything, and only the head instructor saves rules, promotes
    students and manages accounts.
 8. Once the server has started, exactly one account has the head instructor's rights.
+9. A suspended day never brings a student closer in time in grade.
 
 ## Other rules
 
@@ -45,6 +42,8 @@
   other change to the record.
 - A month or a year is whole once its day of the month is reached. So six months from August 31 are
   up on March 1, as is the birthday of someone born on February 29 in a common year.
+- A student is close or not at the rank that they hold on the grading date, even if a later promotion
+  is recorded. They can be close although they're about to pass an upper limit.
 - A list for a past date shows the ranks and figures of that day, under the rules that are saved now.
   It leaves out students who hadn't started.
 - A list for a future date counts the days until then, but only the classes that are recorded.

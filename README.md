@@ -54,7 +54,8 @@ with whole numbers, by `=`, `!=`, `<`, `<=`, `>`, `>=` or `in (…)`, and joins 
 
 A student's status is `eligible`, `close`, `not_yet`, or `no_rule` if their rank has none. They're
 close if `close_classes` more classes (5 by default) and `close_days` more days (30) would make up
-what they lack.
+what they lack. Those days begin with the grading date. They all add to age, but only those that no
+recorded suspension covers add to time in grade.
 
 ## Routes
 
@@ -97,8 +98,8 @@ A student's figures, for any record and date:
   promotion, it and the days and months in grade are all 0.
 - Age is the number of birthdays that they've had, for any date since they were born.
 - To be quick, the list loads only the classes from the start of a student's rank up to the date. For
-  a record that keeps the rules below, that gives the same figures as the whole record, in any order.
-  That the SQL loads just those rows is only tested.
+  a record that keeps the rules below, that gives the same figures as the whole record, in any order,
+  with or without the margin. That the SQL loads just those rows is only tested.
 
 Rules, once the `filters` library has read their text, which is only tested:
 
@@ -111,8 +112,9 @@ Rules, once the `filters` library has read their text, which is only tested:
   They do miss each limit that's named, nobody passes without making up what's listed, and making it
   up is enough if the limits that they meet stay met. A choice never offers two limits on the same side
   of one figure. Putting it into words is only tested.
-- They're close exactly when the margin's classes and days would make up what they lack. That doesn't
-  promise that they'll pass by then, since they may be suspended, or go over an upper limit.
+- They're close exactly when the margin's classes and days would make up what they lack, and a
+  suspended day adds nothing to their time in grade. That doesn't promise that they'll pass by then,
+  since they may go over an upper limit.
 - Judging a student never panics, unless it runs out of stack. That the deepest rule which is accepted
   doesn't is only tested.
 

@@ -1,14 +1,19 @@
 // The list is drawn up from records that `roster.each_for_grading` has cut down. This proves that
-// what it leaves out, and the order of the rows, change nothing in a student's standing.
+// what it leaves out, and the order of the rows, change nothing in a student's standing, or in what
+// the margin adds to it.
 part of standing
 
-pub proof fn cut_down_record_is_enough(whole: Record, loaded: Record, day: Day) {
+pub proof fn cut_down_record_is_enough(whole: Record, loaded: Record, day: Day, margin: Margin) {
   require whole.is_valid() and is_cut_down(whole, loaded, day)
   claim standing_on(loaded, day) == standing_on(whole, day)
+  claim if standing_on(whole, day) is some(now) {
+    now.figures_after(margin, loaded, day) == now.figures_after(margin, whole, day)
+  }
 
   same_rank(whole, loaded, day)
   same_days(whole, loaded, day)
   same_classes(whole, loaded, day)
+  same_margin(whole, loaded, day.day_number(), day.day_number() + margin.days)
 }
 
 // What the statements in `each_for_grading` have to load. The rows may come in any order.
@@ -52,6 +57,15 @@ proof fn same_days(whole: Record, loaded: Record, day: Day) {
 
   permutation_of_equal_maps(loaded.suspensions, whole.suspensions)
   order_is_ignored(loaded.suspensions.values(), whole.suspensions.values(), since, until)
+}
+
+proof fn same_margin(whole: Record, loaded: Record, start: Int, end: Int) {
+  require loaded.suspensions == whole.suspensions
+  claim free_days(loaded.suspensions.values(), start, end)
+    == free_days(whole.suspensions.values(), start, end)
+
+  permutation_of_equal_maps(loaded.suspensions, whole.suspensions)
+  order_is_ignored(loaded.suspensions.values(), whole.suspensions.values(), start, end)
 }
 
 proof fn same_classes(whole: Record, loaded: Record, day: Day) {

@@ -106,22 +106,26 @@ pub type MarginDays = Int where 0 <= it <= 3_660
 // How far short a student may be, and still be close.
 pub data Margin { classes: MarginClasses, days: MarginDays }
 
-// Returns the figures that the student would have after that many more classes and days.
-pub fn Standing.figures_after(self, margin: Margin, born_on: Day, day: Day) -> Figures {
+// Returns the figures that the student would have at this rank, after that many more classes and
+// days. The days begin with `day`, and those that they'll spend suspended only add to their age.
+pub fn Standing.figures_after(self, margin: Margin, record: Record, day: Day) -> Figures {
+  spec end = day.day_number() + margin.days
   claim result.classes == @figures.classes + margin.classes
-  claim result.days_in_grade == @figures.days_in_grade + margin.days
+  claim result.days_in_grade
+    == @figures.days_in_grade + free_days(record.suspensions.values(), day.day_number(), end)
   claim result.months_in_grade == months_filled(@since, result.days_in_grade)
 
-  claim if born_on.day_number() <= day.day_number() {
-    result.age == birthdays(born_on, time.date_of_epoch_day(day.day_number() + margin.days))
+  claim if record.student.born_on.day_number() <= day.day_number() {
+    result.age == birthdays(record.student.born_on, time.date_of_epoch_day(end))
   }
 
-  days_in_grade = @figures.days_in_grade + margin.days
+  until = days_after(day, margin.days)
+  days_in_grade = @figures.days_in_grade + days_served(record.suspensions.values(), day, until)
   Figures {
     classes: @figures.classes + margin.classes,
     days_in_grade,
     months_in_grade: whole_months(@since, days_in_grade),
-    age: age_on(born_on, days_after(day, margin.days)),
+    age: age_on(record.student.born_on, until),
   }
 }
 
@@ -203,7 +207,7 @@ pub proof fn suspension_pauses_time_in_grade(record: Record, earlier: Day, later
 pub proof fn margin_keeps_to_the_clock(record: Record, day: Day, margin: Margin) {
   spec (suspensions, end) = (record.suspensions.values(), day.day_number() + margin.days)
   claim if standing_on(record, day) is some(now) {
-    now.figures_after(margin, record.student.born_on, day).days_in_grade
+    now.figures_after(margin, record, day).days_in_grade
       == free_days(suspensions, now.since.day_number(), end)
   }
 

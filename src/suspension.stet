@@ -1,6 +1,7 @@
 // Suspensions, and the clock that they pause.
 import json { Json }
 import sql { Row }
+import time { Date }
 import ./dates { Day }
 
 // Both days are included. With no `last_day`, it lasts until further notice.
@@ -26,7 +27,7 @@ pub spec fn is_within(suspension: Suspension, day: Int) -> Bool {
 }
 
 // Returns the days from `since` up to but not including `until`, less those spent suspended.
-pub fn days_served(suspensions: [Suspension], since: Day, until: Day) -> Int {
+pub fn days_served(suspensions: [Suspension], since: Day, until: Date) -> Int {
   require since.day_number() <= until.day_number()
   claim result == free_days(suspensions, since.day_number(), until.day_number())
 

@@ -39,16 +39,13 @@ pub fn judge(record: Record, rules: Map<Level, Rule>, day: Day, margin: Margin) 
       and lacks.unmet(saved.condition, verdict.standing.figures) is some(lacking) {
     verdict.lacks == lacks.in_words(lacking, verdict.standing.figures)
       and (verdict.status == :close)
-        == is_met(lacking, verdict.standing.figures_after(margin, record.student.born_on, day))
+        == is_met(lacking, verdict.standing.figures_after(margin, record, day))
   }
 
   // Nobody whom the margin would make eligible is passed over.
   claim if result is some(verdict)
       and rules.get(verdict.standing.level) is some(saved)
-      and is_true_of(
-        saved.filter,
-        verdict.standing.figures_after(margin, record.student.born_on, day),
-      ) {
+      and is_true_of(saved.filter, verdict.standing.figures_after(margin, record, day)) {
     verdict.status is :eligible | :close
   }
 
@@ -63,7 +60,7 @@ pub fn judge(record: Record, rules: Map<Level, Rule>, day: Day, margin: Margin) 
     else panic("a rule's condition means what its filter does")
 
   // Only what's lacking now is tried again, so a birthday that's coming can't count against them.
-  soon = standing.figures_after(margin, record.student.born_on, day)
+  soon = standing.figures_after(margin, record, day)
   status: Status = if lacks.unmet(lacking, soon) is none { :close } else { :not_yet }
   Verdict { standing, status, lacks: lacks.in_words(lacking, standing.figures) }
 }
