@@ -185,6 +185,32 @@ test "a suspension stops the margin's months, but not its classes or a birthday"
   })
 }
 
+test "a student isn't offered a choice that they can never take" {
+  with_server(() => {
+    head = open_school()
+    kim = enrolled(head, details("Kim", born_on: "2012-05-01"))
+    for time in ["17:30", "18:00", "18:30"] { _ = attend(head, kim, "2026-01-05", time) }
+    for (text, lacks) in [
+      (
+        "(age <= 11 and classes >= 24) or (age >= 12 and classes >= 48 and months_in_grade >= 6)",
+        `["45 more classes (has 3 of 48)","3 more months in grade (has 3 of 6)"]`,
+      ),
+      ("classes != 3", `["1 more class (has 3 of 4)"]`),
+      (
+        "age <= 10 or age >= 16 or classes >= 48",
+        `["either age 16 or over (is 13) or 45 more classes (has 3 of 48)"]`,
+      ),
+      (
+        "age <= 10 or classes <= 1",
+        `["either age 10 or under (is 13) or at most 1 class (has 3)"]`,
+      ),
+    ] {
+      _ = put_rule(head, 10, text)
+      expect head.get("/eligibility?date=2026-04-25").json_at("students.0.lacks") == lacks
+    }
+  })
+}
+
 test "the panel's sheet has the list's lines, and a name can't run as a formula" {
   with_server(() => {
     head = open_school()

@@ -43,6 +43,24 @@ test "of a list of values, only the nearest on each side is offered" {
     == ["either at most 40 classes (has 45) or 5 more classes (has 45 of 50)"]
 }
 
+test "an option that's out of reach is left out at any depth, unless they all are" {
+  expect kim_lacks("age >= 16 or months_in_grade >= 6 and (age < 9 or classes >= 48)") == [
+    "either age 16 or over (is 11) or [1 more month in grade (has 5 of 6) and 3 more classes (has 45 of 48)]",
+  ]
+  expect kim_lacks("age >= 16 or months_in_grade >= 6 and (age < 9 or classes < 9)")
+    == ["age 16 or over (is 11)"]
+  expect kim_lacks("false or age >= 16") == ["age 16 or over (is 11)"]
+
+  // Both outer options are kept, and the choice inside one is still narrowed.
+  expect kim_lacks("classes < 9 or age < 9 and (classes < 40 or classes >= 48)") == [
+    "either at most 8 classes (has 45) or [age 8 or under (is 11) and 3 more classes (has 45 of 48)]",
+  ]
+
+  // She's at the upper limit, and hasn't passed it.
+  expect kim_lacks("age <= 11 and classes >= 48 or age >= 16")
+    == ["either 3 more classes (has 45 of 48) or age 16 or over (is 11)"]
+}
+
 test "however deep a rule is, it's either refused or explained" {
   for depth in 0..200 {
     text = "(classes > 45 and (age > 11 or ".repeat(depth) + "age < 9" + "))".repeat(depth)
