@@ -8,6 +8,7 @@ pub fn unmet(condition: Condition, figures: Figures) -> Condition? {
   claim if result is some(lacking) { is_lacking(lacking, figures) }
   claim if result is some(lacking) { is_left_of(condition, lacking, figures) }
   claim if result is some(lacking) { has_no_spare_choice(lacking) }
+  claim if result is some(lacking) { has_no_dead_option(lacking, figures) }
 
   match condition {
     :at_least(figure, bound) => if figures.get(figure) >= bound { none } else { condition }
@@ -151,6 +152,28 @@ spec fn are_distinct(choices: [Condition]) -> Bool {
   every figure: Figure {
     choices.count(choice => choice is :at_least(limited, _) and limited == figure) <= 1
       and choices.count(choice => choice is :at_most(limited, _) and limited == figure) <= 1
+  }
+}
+
+// At any depth, a choice only has an option that's out of reach if they all are.
+pub spec fn has_no_dead_option(lacking: Condition, now: Figures) -> Bool {
+  match lacking {
+    :all_of(parts) => every part in parts { has_no_dead_option(part, now) }
+    :any_of(parts) => every part in parts {
+      has_no_dead_option(part, now)
+        and if is_out_of_reach(part, now) { is_out_of_reach(lacking, now) }
+    }
+    :at_least(_, _) | :at_most(_, _) => true
+  }
+}
+
+// No figure goes down while a student holds a rank, so an upper limit that's passed stays passed.
+spec fn is_out_of_reach(condition: Condition, now: Figures) -> Bool {
+  match condition {
+    :all_of(parts) => any part in parts { is_out_of_reach(part, now) }
+    :any_of(parts) => every part in parts { is_out_of_reach(part, now) }
+    :at_least(_, _) => false
+    :at_most(figure, bound) => now.get(figure) > bound
   }
 }
 

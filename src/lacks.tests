@@ -150,3 +150,30 @@ test "the words, read back as a rule, ask for just what's lacking" (seed: u32) {
     }
   }
 }
+
+// Whether a student would pass, if each limit that they meet `now` or `later` were taken as met.
+fn is_made_up(condition: Condition, now: Figures, later: Figures) -> Bool {
+  match condition {
+    :all_of(parts) => parts.all(part => is_made_up(part, now, later))
+    :any_of(parts) => parts.any(part => is_made_up(part, now, later))
+    :at_least(figure, bound) => later.get(figure) >= bound
+    :at_most(figure, bound) => now.get(figure) <= bound
+  }
+}
+
+test "the options that are left out make no difference to who is close" (seed: u32) {
+  var rng = random.new(seed)
+  parsed = rule.parse(random_rule(edit rng, 4))
+  for _ in 0..20 {
+    (now, gain) = (random_figures(edit rng), random_figures(edit rng))
+    lacking = unmet(parsed.condition, now) else continue
+    later = Figures {
+      classes: now.classes + gain.classes,
+      days_in_grade: now.days_in_grade + gain.days_in_grade,
+      months_in_grade: now.months_in_grade + gain.months_in_grade,
+      age: now.age + gain.age,
+    }
+
+    expect (unmet(lacking, later) is none) == is_made_up(parsed.condition, now, later)
+  }
+}
