@@ -8,9 +8,6 @@
   it's recorded, and it counts.
 - **Must a student be eligible to be promoted?** The spec doesn't say so. The list advises the
   panel, and the head instructor may promote anyone.
-- **Should a student be told of a limit that they can never get back under?** They are, as in "age 10
-  or under (is 11)", or "at most -1 classes" for `classes != 0`. The alternative is to leave out such
-  a choice when there's another.
 - **Should a rule have a limit on its parts?** Only its text is limited, and each part that a student
   misses is spelled out for them. With 20,000 students, a rule of 125 groups like `age in (0, 99)` is
   saved, and the list then fails with 507 until it's replaced. With 50 groups it works.
@@ -30,6 +27,7 @@
    students and manages accounts.
 8. Once the server has started, exactly one account has the head instructor's rights.
 9. A suspended day never brings a student closer in time in grade.
+10. No way to pass that's still open to a student is left out of what they're told.
 
 ## Other rules
 
@@ -48,7 +46,12 @@
   It leaves out students who hadn't started.
 - A list for a future date counts the days until then, but only the classes that are recorded.
 - Where a rule offers several limits on the same side of a figure, as `in (…)` does, a student is told
-  only of the nearest. So an 11-year-old lacks "age 12 or over" under `age in (12, 13)`.
+  only of the nearest. So an 11-year-old lacks "age 12 or over" under `age in (12, 13)`. That's so even
+  if they're all out of reach.
+- No figure goes down while a student holds a rank. So an upper limit that they've passed is out of
+  reach, as is an `and` with any part out of reach, and a choice whose options all are. At any depth, a
+  choice leaves out the options that are out of reach, unless they all are. If one option is left, it's
+  worded as plain needs, with no "either".
 - The list is in order of status, then rank from the lowest, then name, ignoring case and accents.
 - A class, a promotion or a start can't be dated in the future, though a suspension can. The school's
   time zone isn't known, so a day has begun once it has anywhere.

@@ -109,9 +109,11 @@ Rules, once the `filters` library has read their text, which is only tested:
   their figures, with each name reading its own figure. src/meaning.stet spells out "true of".
   That the list passes in the saved rules, and the date and margins that were asked for, is only tested.
 - A student is told that they lack something exactly when their rank has a rule that they don't pass.
-  They do miss each limit that's named, nobody passes without making up what's listed, and making it
-  up is enough if the limits that they meet stay met. A choice never offers two limits on the same side
-  of one figure. Putting it into words is only tested.
+  They do miss each limit that's named, they can't pass without making up what's listed unless a figure
+  goes down, and making it up is enough if the limits that they meet stay met. A choice never offers
+  two limits on the same side of one figure. Nor does it offer an option that's out of reach, such as
+  an upper limit that they've passed, beside one that isn't. Putting it into words is only tested, and
+  so is that the words keep every option when all are out of reach.
 - They're close exactly when the margin's classes and days would make up what they lack, and a
   suspended day adds nothing to their time in grade. That doesn't promise that they'll pass by then,
   since they may go over an upper limit.
@@ -149,7 +151,7 @@ exact repeat of a class, two promotions on one day, a start before birth, and a 
   and the sheet with a plain day-by-day model. That the sheet says the same as the list isn't proved,
   and nor is the list's order, or that it has every student.
 - src/lacks.tests reads the words for what a student lacks back as a rule, and checks that they ask
-  for the same.
+  for the same. It also checks that the options which are left out don't change who is close.
 - src/instructors.tests checks that there's just one head instructor, and the right one, after random
   starts and changes to accounts, and after two copies start at once.
 - src/roster.tests and src/students.tests race changes that clash, and src/main.tests tries every

@@ -19,9 +19,7 @@ pub fn unmet(condition: Condition, figures: Figures) -> Condition? {
     }
     :any_of(parts) => {
       left = unmet_parts(parts, figures)
-      if left.size < parts.size { return none }
-      choices = nearest(left)
-      joined(choices, Condition.any_of(choices))
+      if left.size < parts.size { none } else { choice_among(left, figures) }
     }
   }
 }
@@ -30,7 +28,9 @@ pub fn unmet(condition: Condition, figures: Figures) -> Condition? {
 fn unmet_parts(parts: [Condition], figures: Figures) -> List<Condition> {
   claim result.size == parts.count(part => not is_met(part, figures))
   claim every lacking in result {
-    is_lacking(lacking, figures) and has_no_spare_choice(lacking)
+    is_lacking(lacking, figures)
+      and has_no_spare_choice(lacking)
+      and has_no_dead_option(lacking, figures)
   }
 
   claim every lacking in result {
@@ -47,6 +47,63 @@ fn unmet_parts(parts: [Condition], figures: Figures) -> List<Condition> {
   }
 
   left
+}
+
+// Returns what to offer a student who meets none of these options.
+fn choice_among(take options: List<Condition>, figures: Figures) -> Condition {
+  proved require every option in options {
+    is_lacking(option, figures)
+      and has_no_spare_choice(option)
+      and has_no_dead_option(option, figures)
+  }
+
+  claim is_lacking(result, figures)
+  claim has_no_spare_choice(result)
+  claim has_no_dead_option(result, figures)
+  claim every later: Figures {
+    if is_met(result, later) {
+      any option in old options { is_met(option, later) }
+    }
+  }
+
+  claim every later: Figures {
+    if later.is_no_lower_than(figures) and (any option in old options { is_met(option, later) }) {
+      is_met(result, later)
+    }
+  }
+
+  choices = nearest(within_reach(options, figures))
+  joined(choices, Condition.any_of(choices))
+}
+
+// Leaves out the options that the student can never take, unless that's all of them.
+fn within_reach(take options: List<Condition>, figures: Figures) -> List<Condition> {
+  claim result
+    == if (old options).all(option => is_out_of_reach(option, figures)) {
+      old options
+    } else {
+      (old options).filter(option => not is_out_of_reach(option, figures))
+    }
+
+  if options.any(option => is_open(option, figures)) {
+    options.retain(option => is_open(option, figures))
+  }
+
+  options
+}
+
+fn is_open(option: Condition, figures: Figures) -> Bool {
+  claim result == not is_out_of_reach(option, figures)
+  claim every later: Figures {
+    if later.is_no_lower_than(figures) and is_met(option, later) { result }
+  }
+
+  match option {
+    :all_of(parts) => parts.all(part => is_open(part, figures))
+    :any_of(parts) => parts.any(part => is_open(part, figures))
+    :at_least(_, _) => true
+    :at_most(figure, bound) => figures.get(figure) <= bound
+  }
 }
 
 // Keeps every group, but only the nearest limit on each side of a figure.
@@ -177,11 +234,11 @@ spec fn is_out_of_reach(condition: Condition, now: Figures) -> Bool {
   }
 }
 
-// Nobody meets the condition without making up `lacking`. And making it up is enough, so long as
-// what was met stays met.
+// Nobody goes on to meet the condition without making up `lacking`. And making it up is enough, so
+// long as what was met stays met.
 pub spec fn is_left_of(condition: Condition, lacking: Condition, now: Figures) -> Bool {
   (every later: Figures {
-    if is_met(condition, later) { is_met(lacking, later) }
+    if later.is_no_lower_than(now) and is_met(condition, later) { is_met(lacking, later) }
   })
     and every later: Figures {
       if is_met(lacking, later) and stays_met(condition, now, later) { is_met(condition, later) }

@@ -37,10 +37,10 @@ test "what's needed along with a choice doesn't read as part of its last option"
   ]
 }
 
-test "of a list of values, only the nearest on each side is offered" {
+test "of a list of values, only the nearest is offered" {
   expect kim_lacks("age in (14, 12, 13, 12)") == ["age 12 or over (is 11)"]
-  expect kim_lacks("classes in (30, 40, 60, 50)")
-    == ["either at most 40 classes (has 45) or 5 more classes (has 45 of 50)"]
+  expect kim_lacks("classes in (30, 40, 60, 50)") == ["5 more classes (has 45 of 50)"]
+  expect kim_lacks("classes in (30, 40, 20)") == ["at most 40 classes (has 45)"]
 }
 
 test "an option that's out of reach is left out at any depth, unless they all are" {
@@ -63,13 +63,14 @@ test "an option that's out of reach is left out at any depth, unless they all ar
 
 test "however deep a rule is, it's either refused or explained" {
   for depth in 0..200 {
-    text = "(classes > 45 and (age > 11 or ".repeat(depth) + "age < 9" + "))".repeat(depth)
+    text =
+      "(classes > 45 and (age > 11 or ".repeat(depth) + "days_in_grade > 170" + "))".repeat(depth)
     phrases = kim_lacks(text) catch error.Error { status: 400, .. } {
       expect depth > 5
       continue
     }
 
-    expect phrases.join("; ").contains("age 8 or under (is 11)")
+    expect phrases.join("; ").contains("1 more day in grade (has 170 of 171)")
   }
 }
 

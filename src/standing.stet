@@ -24,6 +24,14 @@ pub fn Figures.get(self, figure: Figure) -> Int {
   }
 }
 
+// While a student holds a rank, their figures can only become ones that this is true of.
+pub spec fn Figures.is_no_lower_than(self, earlier: Figures) -> Bool {
+  @classes >= earlier.classes
+    and @days_in_grade >= earlier.days_in_grade
+    and @months_in_grade >= earlier.months_in_grade
+    and @age >= earlier.age
+}
+
 pub data Standing is Json { level: Level, since: Day, suspended: Bool, figures: Figures }
 
 // Returns none if the student hadn't started by that day. Whatever is dated later is left out.
@@ -214,6 +222,20 @@ pub proof fn margin_keeps_to_the_clock(record: Record, day: Day, margin: Margin)
   if standing_on(record, day) is some(now) {
     clock_only_pauses(suspensions, now.since.day_number(), day.day_number(), end)
   }
+}
+
+// So an option that's out of reach could never have made a student close.
+pub proof fn margin_lowers_nothing(record: Record, day: Day, margin: Margin) {
+  claim if standing_on(record, day) is some(now) {
+    now.figures_after(margin, record, day).is_no_lower_than(now.figures)
+  }
+
+  age_never_falls(record.student.born_on, day, days_after(day, margin.days))
+}
+
+proof fn age_never_falls(born_on: Date, earlier: Date, later: Date) {
+  require earlier.day_number() <= later.day_number()
+  claim age_on(born_on, earlier) <= age_on(born_on, later)
 }
 
 spec fn is_suspended_between(record: Record, earlier: Day, later: Day) -> Bool {

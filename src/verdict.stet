@@ -6,7 +6,7 @@ import ./meaning { is_true_of }
 import ./ranks { Level }
 import ./record { Record }
 import ./rule { Rule }
-import ./standing { Margin, Standing, standing_on }
+import ./standing { Margin, Standing, margin_lowers_nothing, standing_on }
 
 // In the order that they're listed.
 pub type Status = eligible | close | not_yet | no_rule
@@ -60,6 +60,7 @@ pub fn judge(record: Record, rules: Map<Level, Rule>, day: Day, margin: Margin) 
     else panic("a rule's condition means what its filter does")
 
   // Only what's lacking now is tried again, so a birthday that's coming can't count against them.
+  proof margin_lowers_nothing(record, day, margin)
   soon = standing.figures_after(margin, record, day)
   status: Status = if lacks.unmet(lacking, soon) is none { :close } else { :not_yet }
   Verdict { standing, status, lacks: lacks.in_words(lacking, standing.figures) }
