@@ -96,7 +96,7 @@ def whole_months(first, last):
 
 
 def expected(student):
-    """Lives through the student's days one at a time, and returns their level and figures."""
+    """Lives through the student's days one at a time, and returns their level, its start and their figures."""
     level, since, days, classes = 10, student["started"], 0, 0
     promotions, attended = dict(student["promotions"]), {}
     for day, _ in student["classes"]:
@@ -111,11 +111,22 @@ def expected(student):
             days += 1
         day += timedelta(1)
 
-    return level, {
+    return level, since, {
         "classes": classes,
         "days_in_grade": days,
         "months_in_grade": whole_months(since, since + timedelta(days)),
         "age": whole_months(student["born"], GRADING) // 12,
+    }
+
+
+def after_margin(student, since, figures):
+    """Returns their figures after 5 more classes, and the 30 days that begin with the grading."""
+    days = figures["days_in_grade"] + sum(not is_suspended(student, GRADING + timedelta(n)) for n in range(30))
+    return {
+        "classes": figures["classes"] + 5,
+        "days_in_grade": days,
+        "months_in_grade": whole_months(since, since + timedelta(days)),
+        "age": whole_months(student["born"], GRADING + timedelta(30)) // 12,
     }
 
 
@@ -125,9 +136,11 @@ def check_list(students, token):
     assert sorted(line["id"] for line in lines) == sorted(started)
     assert {line["status"] for line in lines} == {"eligible", "close", "not_yet", "no_rule"}
     for line in lines:
-        level, figures = expected(started[line["id"]])
+        level, since, figures = expected(started[line["id"]])
         assert (line["level"], line["figures"]) == (level, figures), (line, level, figures)
         assert (line["status"] == "eligible") == (level in RULES and RULES[level][1](figures)), line
+        soon = after_margin(started[line["id"]], since, figures)
+        assert (line["status"] in ("eligible", "close")) == (level in RULES and RULES[level][1](soon)), line
         assert bool(line["lacks"]) == (line["status"] in ("close", "not_yet")), line
 
     sheet = expect(200, "GET", f"/eligibility.csv?date={GRADING}", token=token)
