@@ -2,15 +2,7 @@
 
 ## Open questions about the spec
 
-- **Can a student who is suspended on the grading date be eligible?** The spec says "exactly when
-  the rule passes", so yes. The list marks them as suspended, and their promotion is refused.
-- **Does a class that was attended during a suspension count?** The spec pauses only the clock, so
-  it's recorded, and it counts.
-- **Must a student be eligible to be promoted?** The spec doesn't say so. The list advises the
-  panel, and the head instructor may promote anyone.
-- **Should a rule have a limit on its parts?** Only its text is limited, and each part that a student
-  misses is spelled out for them. With 20,000 students, a rule of 125 groups like `age in (0, 99)` is
-  saved, and the list then fails with 507 until it's replaced. With 50 groups it works.
+None.
 
 ## Rules that must always hold
 
@@ -31,6 +23,10 @@
 
 ## Other rules
 
+- A student who is suspended on the grading date can be eligible. The list marks them as suspended, and
+  a promotion on that day is refused.
+- A class that was attended during a suspension counts.
+- The head instructor may promote anyone, eligible or not. The list only advises the panel.
 - A suspension includes its first and last days. Time in grade counts the day of the promotion and
   not the grading date, so a suspension that begins on the grading date costs nothing yet.
 - A suspension that would cover a promotion is refused. To record it, remove the promotion first.
@@ -40,8 +36,9 @@
   other change to the record.
 - A month or a year is whole once its day of the month is reached. So six months from August 31 are
   up on March 1, as is the birthday of someone born on February 29 in a common year.
-- A student is close or not at the rank that they hold on the grading date, even if a later promotion
-  is recorded. They can be close although they're about to pass an upper limit.
+- The margins for being close are 5 classes and 30 days, unless others are asked for. A student is
+  judged at the rank that they hold on the grading date, even if a later promotion is recorded. They
+  can be close although they're about to pass an upper limit.
 - A list for a past date shows the ranks and figures of that day, under the rules that are saved now.
   It leaves out students who hadn't started.
 - A list for a future date counts the days until then, but only the classes that are recorded.
@@ -64,6 +61,9 @@
 - Data with several heads keeps the one who was added last, by the clocks of the machines that added
   them, whichever of them `HEAD_NAME` names.
 - `/healthz` says that the server is up, even if its database isn't.
+- A rule has no limit on its parts beyond its size. But each part that a student misses is spelled out
+  for them, so beware of a very large one. With 20,000 students, 125 parts like `classes > 999` joined
+  by `and` are saved, and the list then fails with 507 until they're replaced. With 50 it works.
 - Sizes: dates are in the years 1900 to 2999, and levels are 0 to 1,000. A rule has up to 2,000 bytes,
   and its numbers are 0 to 1,000,000. A record has up to 20,000 classes and 500 suspensions. The
   margins for being close go up to 1,000 classes and 3,660 days.
