@@ -16,22 +16,33 @@ None.
    when both are sent at once.
 6. The panel's sheet says the same as the list.
 7. Only instructors see or record anything, and only the head instructor saves rules, promotes
-   students and manages accounts.
+   students, records or undoes gradings and manages accounts.
 8. Once the server has started, exactly one account has the head instructor's rights.
 9. A suspended day never brings a student closer in time in grade.
 10. No way to pass that's still open to a student is left out of what they're told.
+11. Every saved pass has exactly its one promotion, and a grading is saved or undone whole or not at
+    all, whatever is sent at the same time.
+12. No grading passes a student who wasn't eligible, unless it gives a reason.
+13. A saved result never changes until its grading or its student is removed.
 
 ## Other rules
 
 - A student who is suspended on the grading date can be eligible. The list marks them as suspended, and
   a promotion on that day is refused.
 - A class that was attended during a suspension counts.
-- The head instructor may promote anyone, eligible or not. The list only advises the panel.
+- A single promotion needs no reason, whether or not the student is eligible. A pass at a rank that has
+  no rule needs one.
+- A student who is named twice in a grading gets `already_graded` the second time, even if their first
+  result is refused too. A `level` outside 0 to 1,000 gets 400, as it does elsewhere.
+- A student can't pass on the day that they started or were promoted (`out_of_order`), but can fail on
+  it, or while they're suspended. A failure blocks no suspension and no single promotion.
+- Undoing a grading leaves later gradings' results as they were judged.
 - A suspension includes its first and last days. Time in grade counts the day of the promotion and
   not the grading date, so a suspension that begins on the grading date costs nothing yet.
-- A suspension that would cover a promotion is refused. To record it, remove the promotion first.
-- A class on the day of a promotion belongs to the rank before. One on the day that the student
-  started, or on the grading date, counts.
+- A suspension that would cover a promotion is refused. To record it, first remove the promotion, or
+  undo the grading that made it.
+- A class or a failure on the day of a promotion belongs to the rank before. One on the day that the
+  student started, or on the grading date, counts.
 - Classes that an earlier version saved less than 30 minutes apart stay, each counts, and they block no
   other change to the record.
 - A month or a year is whole once its day of the month is reached. So six months from August 31 are
@@ -50,12 +61,13 @@ None.
   choice leaves out the options that are out of reach, unless they all are. If one option is left, it's
   worded as plain needs, with no "either".
 - The list is in order of status, then rank from the lowest, then name, ignoring case and accents.
-- A class, a promotion or a start can't be dated in the future, though a suspension can. The school's
-  time zone isn't known, so a day has begun once it has anywhere.
+- A class, a promotion, a grading or a start can't be dated in the future, though a suspension can. The
+  school's time zone isn't known, so a day has begun once it has anywhere.
 - Nothing in a record is dated before the student's start. Each promotion is later and higher than the
   rank before it, and may skip ranks. One that was missed can be added between two others.
 - A student who joins with a rank is enrolled at it, with the day that they reached it as their start.
-- Removing a student deletes their whole record. A rank that's in any record can't be removed.
+- Removing a student deletes their whole record, with their results. A rank that any student started at
+  or was promoted to can't be removed. One that's only named in what a panel saw can.
 - An instructor who forgets their password is disabled and given a new account. A head instructor who
   does starts the server with a new `HEAD_NAME`.
 - Data with several heads keeps the one who was added last, by the clocks of the machines that added
