@@ -1,6 +1,7 @@
 // The tables. Every statement in the program is checked against them.
 import server/db
 import server/db_group
+import server/db_rules
 import server/idempotency_sql
 import server/members_sql
 import server/session_sql
@@ -66,5 +67,39 @@ pub Migrations is db.Schema {
         """,
     ),
     db.step("add_rank_rule", "alter table rank add column rule text"),
+    db.step(
+      "create_grading",
+      """
+        create table grading (
+          id bigserial primary key,
+          day date not null,
+          constraint grading_by_day unique (day, id))
+        """,
+    ),
+    db.step(
+      "index_promotion_by_level",
+      "create unique index promotion_by_level on promotion (student_id, day, level)",
+    ),
+    db.step(
+      "create_result",
+      """
+        create table result (
+          student_id bigint not null references student on delete cascade,
+          grading_id bigint not null,
+          day date not null,
+          new_level bigint,
+          primary key (grading_id, student_id),
+          constraint one_result_a_day unique (student_id, day),
+          foreign key (day, grading_id) references grading (day, id),
+          constraint pass_has_its_promotion foreign key (student_id, day, new_level)
+            references promotion (student_id, day, level) deferrable initially deferred)
+        """,
+    ),
+    // A build from before gradings may still be serving, and doesn't know about results.
+    db_rules.on_update(
+      "start_precedes_results",
+      "student",
+      "not exists (select 1 from result where student_id = new.id and day < new.started_on)",
+    ),
   ]
 }

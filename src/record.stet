@@ -18,12 +18,18 @@ pub data Class is Json, Row { day: Day, starts_at: TimeOfDay }
 
 pub data Promotion is Json, Row { day: Day, level: Level }
 
-// Each Map's keys are its rows' ids.
+pub type Outcome = passed | failed
+
+// How the student did at a grading. A pass has the level that it promoted them to.
+pub data Result is Row { day: Day, new_level: Level? = none }
+
+// Each Map's keys are its rows' ids. A result's is that of its grading.
 pub data Record {
   student: Student,
   classes: Map<Int, Class> = Map(),
   suspensions: Map<Int, Suspension> = Map(),
   promotions: Map<Int, Promotion> = Map(),
+  results: Map<Int, Result> = Map(),
 }
 
 // A change loads the whole record, so these bound its cost.
@@ -40,6 +46,8 @@ pub table Refusal  | status: u16 | message: Literal {
   suspended        | 409         | "A promotion can't be dated inside a suspension."
   out_of_order     | 409         | "Each of a student's ranks has to be higher, and start later, than the last."
   record_full      | 409         | "The student's record has no room for more of those."
+  already_graded   | 409         | "The student already has a result on that day."
+  from_grading     | 409         | "A grading made that promotion, so undo the grading to remove it."
 }
 
 // What's true of every saved record. The gap between classes isn't, since earlier versions had
@@ -49,7 +57,24 @@ pub fn Record.is_valid(self) -> Bool {
     and @promotions.all((_, promotion) => @student.first_rank().precedes(promotion))
     and @promotions.all((_, promotion) => not @is_suspended_on(promotion.day))
     and @promotions.all((id, a) => @promotions.all((other, b) => id == other or a.agrees_with(b)))
+    and @results.all((_, given) => @has_promotion_for(given))
 }
+
+fn Record.has_promotion_for(self, given: Result) -> Bool {
+  level = given.new_level else return true
+  @promotions.any((_, promotion) => promotion.day == given.day and promotion.level == level)
+}
+
+pub fn Result.outcome(self) -> Outcome {
+  if @new_level is none { :failed } else { :passed }
+}
+
+// A record has at most one promotion a day, so the day tells which one a pass made.
+fn Result.made(self, promotion: Promotion) -> Bool {
+  @new_level is not none and @day == promotion.day
+}
+
+pub fn Record.is_graded_on(self, day: Day) -> Bool { @results.any((_, given) => given.day == day) }
 
 pub fn Record.is_suspended_on(self, day: Day) -> Bool {
   @suspensions.any((_, suspension) => suspension.covers(day))
@@ -79,6 +104,7 @@ pub fn Record.held_since(self, day: Day) -> Day {
 fn Record.follows_start_of(self, student: Student) -> Bool {
   @classes.all((_, class) => student.has_started_by(class.day))
     and @suspensions.all((_, suspension) => student.has_started_by(suspension.first_day))
+    and @results.all((_, given) => student.has_started_by(given.day))
 }
 
 pub fn Student.has_started_by(self, day: Day) -> Bool {
@@ -167,17 +193,65 @@ pub fn Record.promote(edit self, promotion: Promotion) {
   claim identical(self, Record { ..old self, promotions: @promotions })
 
   if @is_suspended_on(promotion.day) { fail Refusal.suspended }
-  if not @student.first_rank().precedes(promotion) { fail Refusal.out_of_order }
-  if not @promotions.all((_, other) => promotion.agrees_with(other)) { fail Refusal.out_of_order }
+  if not @is_in_order(promotion) { fail Refusal.out_of_order }
   maps.add(edit @promotions, promotion)
 }
 
+pub fn Record.is_in_order(self, promotion: Promotion) -> Bool {
+  @student.first_rank().precedes(promotion)
+    and @promotions.all((_, other) => promotion.agrees_with(other))
+}
+
 pub fn Record.remove_promotion(edit self, id: Int) {
-  claim succeeds == (old @promotions).has(id)
-  claim differs_only_at(old @promotions, @promotions, id) and not @promotions.has(id)
+  claim succeeds
+    == ((old @promotions).get(id) is some(promotion)
+      and every _, given in old @results { not is_pass_on(given, promotion.day) })
+  claim differs_only_at(old @promotions, @promotions, id)
+    and if succeeds { not @promotions.has(id) }
   claim identical(self, Record { ..old self, promotions: @promotions })
 
-  _ = @promotions.swap_remove(id) else fail Refusal.not_found
+  promotion = @promotions.get(id) else fail Refusal.not_found
+  if @results.any((_, given) => given.made(promotion)) { fail Refusal.from_grading }
+  _ = @promotions.swap_remove(id)
+}
+
+// Adds a grading's result, and for a pass, its promotion.
+pub fn Record.grade(edit self, grading: Int, given: Result) {
+  claim succeeds == result_fits(old self, grading, given)
+  claim if succeeds { @results.get(grading) == some(given) }
+  claim differs_only_at(old @results, @results, grading)
+  claim if succeeds and given.new_level is some(level) {
+    is_added(old @promotions, @promotions, Promotion { day: given.day, level })
+  } else {
+    identical(@promotions, old @promotions)
+  }
+
+  claim identical(self, Record { ..old self, promotions: @promotions, results: @results })
+
+  if @results.has(grading) or @is_graded_on(given.day) { fail Refusal.already_graded }
+  if not @student.has_started_by(given.day) { fail Refusal.before_start }
+  if given.new_level is some(level) { @promote(Promotion { day: given.day, level }) }
+  @results[grading] = given
+}
+
+// Removes a grading's result, and the promotion that it made, if any.
+pub fn Record.undo_grading(edit self, grading: Int) {
+  claim succeeds == (old @results).has(grading)
+  claim differs_only_at(old @results, @results, grading) and not @results.has(grading)
+  claim if (old @results).get(grading) is some(undone) {
+    every id: Int {
+      if (old @promotions).get(id) is some(promotion) and is_pass_on(undone, promotion.day) {
+        not @promotions.has(id)
+      } else {
+        @promotions.get(id) == (old @promotions).get(id)
+      }
+    }
+  }
+
+  claim identical(self, Record { ..old self, promotions: @promotions, results: @results })
+
+  removed = @results.swap_remove(grading) else fail Refusal.not_found
+  @promotions.retain((_, promotion) => not removed.made(promotion))
 }
 
 // Corrects the student's details.
@@ -219,11 +293,24 @@ spec fn promotion_fits(record: Record, promotion: Promotion) -> Bool {
     }
 }
 
+pub spec fn result_fits(record: Record, grading: Int, given: Result) -> Bool {
+  (every id, other in record.results { id != grading and other.day != given.day })
+    and not is_before(given.day, record.student.started_on)
+    and if given.new_level is some(level) {
+      promotion_fits(record, Promotion { day: given.day, level })
+    }
+}
+
+spec fn is_pass_on(given: Result, day: Day) -> Bool {
+  given.day == day and given.new_level is not none
+}
+
 spec fn details_fit(record: Record, student: Student) -> Bool {
   (every _, class in record.classes { not is_before(class.day, student.started_on) })
     and (every _, suspension in record.suspensions {
       not is_before(suspension.first_day, student.started_on)
     })
+    and (every _, given in record.results { not is_before(given.day, student.started_on) })
     and every _, promotion in record.promotions { is_above_start(student, promotion) }
 }
 

@@ -9,7 +9,7 @@ import server/db_group
 import server/row
 import server/tables
 import ./dates { Day }
-import ./record { Class, Promotion, Record, Refusal, Student, is_same_class }
+import ./record { Class, Promotion, Record, Refusal, Result, Student, is_same_class }
 import ./suspension { Suspension, is_within }
 
 pub type Students {}
@@ -23,6 +23,9 @@ Suspensions is tables.Shared { name = "suspension" }
 
 type Promotions {}
 Promotions is tables.Shared { name = "promotion" }
+
+type Results {}
+Results is tables.Shared { name = "result" }
 
 pub data Entry is Json, Row { id: Int, student: format.Flat<Student> }
 
@@ -69,6 +72,10 @@ pub fn load(edit tx: Tx, id: Int) -> Record {
         "select * from {Promotions.rows()} where student_id = {id} order by day"
       )
     ),
+    results: by_id(tx.all<Stored<Result>>("""
+      select grading_id as id, day, new_level from {Results.rows()}
+      where student_id = {id} order by day
+      """)),
   }
 }
 
@@ -118,7 +125,7 @@ pub fn update(edit tx: Tx, id: Int, change: pure fn(edit Record) fails Refusal) 
     unloaded(),
     declare_tables,
     Record.is_valid,
-    record => keep_rules(edit record, change),
+    record => keep_rules(edit record, none, change),
   ) catch Refusal(refusal) {
     fail error.new(refusal.status, "{refusal.message}", code: "{refusal}")
   }
@@ -126,8 +133,41 @@ pub fn update(edit tx: Tx, id: Int, change: pure fn(edit Record) fails Refusal) 
   saved
 }
 
-// This is proved for each change that the program makes, including any that's added later.
-fn keep_rules(edit record: Record, change: pure fn(edit Record) fails Refusal) {
+// Makes a change to each of these students' records, for a grading that's being recorded or undone.
+// The records have no classes, since a result doesn't depend on them, and there may be millions.
+fn update_each(
+  edit tx: Tx,
+  ids: [Int],
+  undone: Int?,
+  change: pure fn(edit Record, Int) fails Refusal,
+) {
+  _ = db_group.update_each(
+    edit tx,
+    ids,
+    unloaded(),
+    (record, groups, id) => {
+      groups.add(db_group.key(["{id}"]), edit record, declare_all_but_classes, Record.is_valid)
+    },
+    (record, id) => keep_rules(edit record, undone, same => change(edit same, id)),
+  ) catch Refusal(refusal) {
+    fail error.other("a change that was checked was then refused as {refusal}")
+  }
+}
+
+// Saves each student's result, by their id. The caller has checked that they all fit.
+pub fn add_results(edit tx: Tx, grading: Int, results: Map<Int, Result>) {
+  update_each(edit tx, results.keys(), none, (record, id) => record.grade(grading, results[id]))
+}
+
+// Removes all of a grading's results, and the promotions that they made.
+pub fn remove_results(edit tx: Tx, grading: Int) {
+  ids = tx.all<Int>("select student_id from {Results.rows()} where grading_id = {grading}")
+  update_each(edit tx, ids, grading, (record, _) => record.undo_grading(grading))
+}
+
+// This is proved for each change that the program makes, including any that's added later. `undone`
+// is the grading that's being undone, if any.
+fn keep_rules(edit record: Record, undone: Int?, change: pure fn(edit Record) fails Refusal) {
   claim if succeeds and (old record).is_valid() { record.is_valid() }
 
   // No promotion is dated inside a suspension, whichever was recorded first.
@@ -154,6 +194,25 @@ fn keep_rules(edit record: Record, change: pure fn(edit Record) fails Refusal) {
     }
   }
 
+  // Every pass has exactly its one promotion.
+  claim if succeeds and (old record).is_valid() {
+    every _, pass in record.results {
+      if pass.new_level is some(level) {
+        (any _, promotion in record.promotions { promotion == Promotion { day: pass.day, level } })
+          and every id, a in record.promotions {
+            every other, b in record.promotions { id == other or a.day != b.day }
+          }
+      }
+    }
+  }
+
+  // A result stays as it is until its grading is undone.
+  claim if succeeds {
+    every grading, saved in old record.results {
+      undone == some(grading) or record.results.get(grading) == some(saved)
+    }
+  }
+
   change(edit record)
 }
 
@@ -164,10 +223,15 @@ spec fn has_each_class_once(record: Record) -> Bool {
 }
 
 fn declare_tables(edit record: Record, edit group: db_group.Tables) {
-  group.required_row("student (id)", edit record.student)
+  declare_all_but_classes(edit record, edit group)
   group.rows("attendance (student_id, id)", edit record.classes)
+}
+
+fn declare_all_but_classes(edit record: Record, edit group: db_group.Tables) {
+  group.required_row("student (id)", edit record.student)
   group.rows("suspension (student_id, id)", edit record.suspensions)
   group.rows("promotion (student_id, id)", edit record.promotions)
+  group.rows("result (student_id, grading_id)", edit record.results)
 }
 
 // What a record is loaded into. No change sees it, since a missing student gets 404.

@@ -68,3 +68,33 @@ test "of two changes that clash, one is saved and the other refused, in any orde
     expect saved.filter_map(record => record) == [after] and after != before
   })
 }
+
+test "a pass keeps its promotion until its grading is undone, and a failure blocks only the start" {
+  test_db.connect(connection => with db.Pool = db.new_pool(), db.Db = connection {
+    (first, second) = db.transaction(tx => {
+      _ = tx.execute("insert into rank (level, name) values (10, 'White'), (20, 'Yellow')")
+      _ = tx.execute("insert into grading (id, day) values (1, '2026-03-05')")
+      (add(edit tx, kim(march(1))), add(edit tx, kim(march(1))))
+    })
+
+    (pass, failure) = (Result { day: march(5), new_level: 20 }, Result { day: march(5) })
+    db.transaction(tx => add_results(edit tx, 1, Map.of_pairs([(first, pass), (second, failure)])))
+    _ = db.transaction(tx => update(edit tx, second, record => record.apply(:promote)))
+
+    var passed = db.transaction(tx => load(edit tx, first))
+    expect passed.results.values() == [pass]
+    expect passed.promotions.values() == [Promotion { day: march(5), level: 20 }]
+    expect passed.remove_promotion(passed.promotions.keys()[0]) fails Refusal.from_grading
+    expect passed.grade(2, failure) fails Refusal.already_graded
+
+    var failed = db.transaction(tx => load(edit tx, second))
+    failed.remove_promotion(failed.promotions.keys()[0])
+    expect failed.correct(kim(march(6))) fails Refusal.before_start
+    failed.correct(kim(march(5)))
+
+    // The single promotion on the day of the failure stays.
+    db.transaction(tx => remove_results(edit tx, 1))
+    after = [first, second].map(id => db.transaction(tx => load(edit tx, id)))
+    expect after.map(record => (record.results.size, record.promotions.size)) == [(0, 0), (0, 1)]
+  })
+}

@@ -7,9 +7,9 @@ import server/db { Page, Tx }
 import server/http { Created, SignedIn, Staff }
 import server/owned
 import server/verbs { Verbs }
-import ./dates
+import ./dates { Day }
 import ./ranks
-import ./record { Class, Promotion, Student }
+import ./record { Class, Outcome, Promotion, Student }
 import ./roster
 import ./suspension { Suspension }
 
@@ -58,12 +58,15 @@ fn items<T: Copy + Owned>(rows: Map<Int, T>) -> List<Item<T>> {
   rows.map((id, value) => Item { id, value: Flat(value) })
 }
 
+data ShownResult { grading: Int, day: Day, outcome: Outcome }
+
 data ShownRecord is Json {
   id: Int,
   student: Flat<Student>,
   classes: List<Item<Class>>,
   suspensions: List<Item<Suspension>>,
   promotions: List<Item<Promotion>>,
+  results: List<ShownResult>,
 }
 
 fn show_student(_: SignedIn<Text>, edit tx: Tx, id: Int) -> ShownRecord {
@@ -74,6 +77,11 @@ fn show_student(_: SignedIn<Text>, edit tx: Tx, id: Int) -> ShownRecord {
     classes: items(loaded.classes),
     suspensions: items(loaded.suspensions),
     promotions: items(loaded.promotions),
+    results: loaded.results.map((grading, given) => ShownResult {
+      grading,
+      day: given.day,
+      outcome: given.outcome(),
+    }),
   }
 }
 
