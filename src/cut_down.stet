@@ -13,6 +13,7 @@ pub proof fn cut_down_record_is_enough(whole: Record, loaded: Record, day: Day, 
   same_rank(whole, loaded, day)
   same_days(whole, loaded, day)
   same_classes(whole, loaded, day)
+  same_failure(whole, loaded, day)
   same_margin(whole, loaded, day.day_number(), day.day_number() + margin.days)
 }
 
@@ -22,6 +23,7 @@ spec fn is_cut_down(whole: Record, loaded: Record, day: Day) -> Bool {
   loaded.student == whole.student
     and loaded.promotions == whole.promotions
     and loaded.suspensions == whole.suspensions
+    and loaded.results == whole.results
     and is_permutation(
       loaded.classes.values(),
       classes_between(whole.classes.values(), first, last),
@@ -80,6 +82,14 @@ proof fn same_classes(whole: Record, loaded: Record, day: Day) {
   prove classes_in_grade(loaded, day)
     == loaded.classes.values().count(class => first <= class.day.day_number() <= last)
   same_count(whole.classes.values(), loaded.classes.values(), since, first, last)
+}
+
+proof fn same_failure(whole: Record, loaded: Record, day: Day) {
+  require loaded.results == whole.results
+  require loaded.last_promotion(day) == whole.last_promotion(day)
+  claim last_failure(loaded, day) == last_failure(whole, day)
+
+  permutation_of_equal_maps(loaded.results, whole.results)
 }
 
 proof fn same_count(whole: [Class], loaded: [Class], since: Int, first: Int, last: Int) {

@@ -45,7 +45,7 @@ fn export_list(_: SignedIn<Text>, edit tx: Tx, grading: Grading) -> http.Respons
   var sheet = csv.Writer.for_people(',', [:general, :words, :words])
   sheet.write_row([
     "id", "name", "rank", "status", "suspended", "since", "classes", "days_in_grade",
-    "months_in_grade", "age", "lacks",
+    "months_in_grade", "age", "lacks", "last_failed",
   ])
   for line in draw_up(edit tx, grading) { sheet.write_row(line.cells()) }
 
@@ -66,6 +66,7 @@ fn Line.cells(self) -> List<Text> {
     "{standing.figures.months_in_grade}",
     "{standing.figures.age}",
     @lacks.join("; "),
+    if standing.last_failed is some(day) { "{day}" } else { "" },
   ]
 }
 

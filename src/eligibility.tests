@@ -219,13 +219,14 @@ test "the panel's sheet has the list's lines, and a name can't run as a formula"
     _ = (attend(head, kim, "2026-02-01"), suspended(head, kim, "2026-06-21"))
     _ = enrolled(head, details("=1+1", born_on: "2014-07-02"))
     expect summary(head, "date=2026-07-01") == ["Kim, \"Zoë\" White eligible", "=1+1 White close"]
+    expect head.get("/eligibility?date=2026-07-01").json_at("students.0.last_failed") == "null"
 
     sheet = head.get("/eligibility.csv?date=2026-07-01")
     expect sheet.header("content-disposition").contains("eligibility-2026-07-01.csv")
     expect csv.rows(sheet.body, ',').map(cells => cells.join("|")) == [
-      "id|name|rank|status|suspended|since|classes|days_in_grade|months_in_grade|age|lacks",
-      "1|Kim, \"Zoë\"|White|eligible|yes|2026-01-01|1|171|5|16|",
-      "2|'=1+1|White|close|no|2026-01-01|0|181|6|11|1 more class (has 0 of 1); age 12 or over (is 11)",
+      "id|name|rank|status|suspended|since|classes|days_in_grade|months_in_grade|age|lacks|last_failed",
+      "1|Kim, \"Zoë\"|White|eligible|yes|2026-01-01|1|171|5|16||",
+      "2|'=1+1|White|close|no|2026-01-01|0|181|6|11|1 more class (has 0 of 1); age 12 or over (is 11)|",
     ]
   })
 }

@@ -101,6 +101,13 @@ pub fn each_for_grading(edit tx: Tx, day: Day, visit: fn(Int, Record)) {
       records[row.student_id].suspensions[row.id] = row.value
     }
 
+    for row in tx.all<Part<Result>>("""
+      select student_id, grading_id as id, day, new_level from {Results.rows()}
+      where student_id = any({ids})
+      """) {
+      records[row.student_id].results[row.id] = row.value
+    }
+
     since = records.map((_, record) => record.held_since(day))
     classes = tx.all<Part<Class>>("""
       select attendance.* from unnest({ids}::bigint[], {since}::date[]) as wanted (student_id, since)

@@ -5,7 +5,7 @@ import json { Json }
 import time { Date }
 import ./dates { Day }
 import ./ranks { Level }
-import ./record { Class, Promotion, Record }
+import ./record { Class, Promotion, Record, Result }
 import ./suspension {
   clock_only_pauses, clock_stands_still, days_served, free_days, is_within, order_is_ignored,
 }
@@ -32,7 +32,9 @@ pub spec fn Figures.is_no_lower_than(self, earlier: Figures) -> Bool {
     and @age >= earlier.age
 }
 
-pub data Standing is Json { level: Level, since: Day, suspended: Bool, figures: Figures }
+// `last_failed` isn't one of the figures, so no rule can use it.
+pub data Standing { level: Level, since: Day, suspended: Bool, figures: Figures, last_failed: Day? }
+pub Standing is Json { writes_null = true }
 
 // Returns none if the student hadn't started by that day. Whatever is dated later is left out.
 pub fn standing_on(record: Record, day: Day) -> Standing? {
@@ -78,6 +80,20 @@ pub fn standing_on(record: Record, day: Day) -> Standing? {
       == any _, suspension in record.suspensions { is_within(suspension, day.day_number()) }
   }
 
+  // `last_failed` is the latest failure among the days whose classes count.
+  claim if result is some(found) {
+    if found.last_failed is some(last) {
+      (any _, given in record.results {
+        given.day == last and is_failure_in_grade(record, given, day)
+      })
+        and every _, given in record.results {
+          if is_failure_in_grade(record, given, day) { given.day.day_number() <= last.day_number() }
+        }
+    } else {
+      every _, given in record.results { not is_failure_in_grade(record, given, day) }
+    }
+  }
+
   // A promotion starts the new rank from nothing.
   claim if result is some(found) and is_promoted_between(record, day, day) {
     found.figures.classes == 0
@@ -98,14 +114,28 @@ pub fn standing_on(record: Record, day: Day) -> Standing? {
       months_in_grade: whole_months(rank.day, days_in_grade),
       age: age_on(record.student.born_on, day),
     },
+    last_failed: last_failure(record, day),
   }
 }
 
 // A class on the day of a promotion, such as the grading itself, belongs to the rank before.
+fn first_counted(record: Record, day: Day) -> Int {
+  if record.last_promotion(day) is some(last) { last.day.day_number() + 1 } else { Int.min_value() }
+}
+
 fn classes_in_grade(record: Record, day: Day) -> Int {
-  promotion = record.last_promotion(day)
-  first_counted = if promotion is some(last) { last.day.day_number() + 1 } else { Int.min_value() }
-  record.classes.count((_, class) => first_counted <= class.day.day_number() <= day.day_number())
+  first = first_counted(record, day)
+  record.classes.count((_, class) => first <= class.day.day_number() <= day.day_number())
+}
+
+fn last_failure(record: Record, day: Day) -> Day? {
+  first = first_counted(record, day)
+  latest = try record.results.values()
+    .filter(
+      given => given.new_level is none and first <= given.day.day_number() <= day.day_number()
+    )
+    .max_by(given => given.day.day_number())
+  latest.day
 }
 
 pub type MarginClasses = Int where 0 <= it <= 1_000
@@ -172,6 +202,12 @@ spec fn is_promoted_between(record: Record, first: Day, last: Day) -> Bool {
   any _, promotion in record.promotions {
     first.day_number() <= promotion.day.day_number() <= last.day_number()
   }
+}
+
+spec fn is_failure_in_grade(record: Record, given: Result, day: Day) -> Bool {
+  given.new_level is none
+    and given.day.day_number() <= day.day_number()
+    and not is_promoted_between(record, given.day, day)
 }
 
 spec fn is_last_rank(record: Record, day: Day, rank: Promotion) -> Bool {

@@ -47,6 +47,28 @@ test "a promotion resets the figures from its day on, and leaves earlier days as
     == Figures { classes: 1, days_in_grade: 30, months_in_grade: 1, age: 16 }
 }
 
+test "the last failure is the latest one on a day whose classes count" {
+  var kim = new_record("2026-01-01")
+  for grading, day in ["2026-06-01", "2026-01-01", "2026-08-01", "2026-03-01"] {
+    kim.grade(grading, Result { day: date(day) })
+  }
+
+  kim.promote(Promotion { day: date("2026-06-01"), level: 20 })
+  kim.grade(4, Result { day: date("2026-09-01"), new_level: 30 })
+  for (day, last_failed) in [
+    ("2026-01-01", "2026-01-01"),
+    ("2026-02-28", "2026-01-01"),
+    ("2026-05-31", "2026-03-01"),
+    ("2026-06-01", ""),
+    ("2026-07-31", ""),
+    ("2026-08-01", "2026-08-01"),
+    ("2026-09-01", ""),
+  ] {
+    expect (standing_on(kim, date(day)) else panic("not started")).last_failed
+      == Date.parse(last_failed)
+  }
+}
+
 test "a month or a year is only whole once its day has been reached" {
   kim = new_record("2026-08-31", born_on: "2016-02-29")
   expect kim.figures_on("2027-02-28").months_in_grade == 5

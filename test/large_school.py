@@ -150,6 +150,7 @@ def check_list(students, token):
             **{figure: str(value) for figure, value in line["figures"].items()},
             "suspended": "yes" if line["suspended"] else "no",
             "lacks": "; ".join(line["lacks"]),
+            "last_failed": line["last_failed"] or "",
         }
         for line in lines
     ]
