@@ -1,6 +1,5 @@
 // The list that's drawn up before a grading.
 import csv
-import format { Flat }
 import json { Json }
 import text_search
 import unicode
@@ -9,87 +8,43 @@ import server/http { SignedIn }
 import server/sheets
 import server/verbs { Verbs }
 import ./dates { Day }
-import ./ranks { Level }
+import ./line { Ladder, Line, headings }
+import ./ranks
 import ./roster
-import ./rule { Rule }
-import ./standing { Margin, MarginClasses, MarginDays, Standing }
-import ./verdict { Status }
+import ./standing { Margin, MarginClasses, MarginDays, default_margin }
 
 pub fn add_routes(edit router: http.Router<Text>) {
   router.query("GET /eligibility", show_list)
   router.query("GET /eligibility.csv", export_list)
 }
 
-data Grading is http.Query {
+data Asked is http.Query {
   date: Day,
-  close_classes: MarginClasses = 5,
-  close_days: MarginDays = 30,
-}
-
-data Line {
-  id: Int,
-  name: Text,
-  rank: Text,
-  status: Status,
-  lacks: List<Text>,
-  standing: Flat<Standing>,
+  close_classes: MarginClasses = default_margin.classes,
+  close_days: MarginDays = default_margin.days,
 }
 
 data Listing is Json { date: Day, students: List<Line> }
 
-fn show_list(_: SignedIn<Text>, edit tx: Tx, grading: Grading) -> Listing {
-  Listing { date: grading.date, students: draw_up(edit tx, grading) }
+fn show_list(_: SignedIn<Text>, edit tx: Tx, asked: Asked) -> Listing {
+  Listing { date: asked.date, students: draw_up(edit tx, asked) }
 }
 
-fn export_list(_: SignedIn<Text>, edit tx: Tx, grading: Grading) -> http.Response {
+fn export_list(_: SignedIn<Text>, edit tx: Tx, asked: Asked) -> http.Response {
   var sheet = csv.Writer.for_people(',', [:general, :words, :words])
-  sheet.write_row([
-    "id", "name", "rank", "status", "suspended", "since", "classes", "days_in_grade",
-    "months_in_grade", "age", "lacks", "last_failed",
-  ])
-  for line in draw_up(edit tx, grading) { sheet.write_row(line.cells()) }
+  sheet.write_row(headings)
+  for line in draw_up(edit tx, asked) { sheet.write_row(line.cells()) }
 
-  sheets.download("eligibility-{grading.date}.csv", sheet)
-}
-
-fn Line.cells(self) -> List<Text> {
-  standing = @standing.value
-  [
-    "{@id}",
-    @name,
-    @rank,
-    @status.name,
-    if standing.suspended { "yes" } else { "no" },
-    "{standing.since}",
-    "{standing.figures.classes}",
-    "{standing.figures.days_in_grade}",
-    "{standing.figures.months_in_grade}",
-    "{standing.figures.age}",
-    @lacks.join("; "),
-    if standing.last_failed is some(day) { "{day}" } else { "" },
-  ]
+  sheets.download("eligibility-{asked.date}.csv", sheet)
 }
 
 // Returns a line for each student who had started by the date, by status, then rank, then name.
-fn draw_up(edit tx: Tx, grading: Grading) -> List<Line> {
-  var rank_names = Map<Level, Text>(), rules = Map<Level, Rule>(), lines = List<Line>()
-  for rank in ranks.ladder(edit tx) {
-    rank_names[rank.level.value] = rank.name
-    if rank.rule is some(text) { rules[rank.level.value] = rule.parse_saved(text) }
-  }
-
-  margin = Margin { classes: grading.close_classes, days: grading.close_days }
-  roster.each_for_grading(edit tx, grading.date, (id, record) => {
-    found = verdict.judge(record, rules, grading.date, margin) else return
-    rank = rank_names.get(found.standing.level) else panic("a foreign key keeps a student's rank")
-    lines.push(Line {
-      id,
-      name: record.student.name,
-      rank,
-      status: found.status,
-      lacks: found.lacks,
-      standing: Flat(found.standing),
-    })
+fn draw_up(edit tx: Tx, asked: Asked) -> List<Line> {
+  ladder = Ladder.of(ranks.ladder(edit tx))
+  margin = Margin { classes: asked.close_classes, days: asked.close_days }
+  var lines = List<Line>()
+  roster.each_for_grading(edit tx, asked.date, (id, record) => {
+    lines.push(ladder.line_for(id, record, asked.date, margin) else return)
   })
 
   lines.sorted_by(

@@ -144,6 +144,8 @@ pub type MarginDays = Int where 0 <= it <= 3_660
 // How far short a student may be, and still be close.
 pub data Margin { classes: MarginClasses, days: MarginDays }
 
+pub const default_margin = Margin { classes: 5, days: 30 }
+
 // Returns the figures that the student would have at this rank, after that many more classes and
 // days. The days begin with `day`, and those that they'll spend suspended only add to their age.
 pub fn Standing.figures_after(self, margin: Margin, record: Record, day: Day) -> Figures {
