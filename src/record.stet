@@ -283,14 +283,16 @@ spec fn suspension_fits(record: Record, suspension: Suspension) -> Bool {
 }
 
 spec fn promotion_fits(record: Record, promotion: Promotion) -> Bool {
-  is_above_start(record.student, promotion)
-    and (every _, suspension in record.suspensions {
-      not is_within(suspension, promotion.day.day_number())
-    })
-    and every _, other in record.promotions {
-      is_before(other.day, promotion.day) and other.level < promotion.level
-        or is_before(promotion.day, other.day) and promotion.level < other.level
-    }
+  is_in_sequence(record, promotion) and every _, suspension in record.suspensions {
+    not is_within(suspension, promotion.day.day_number())
+  }
+}
+
+pub spec fn is_in_sequence(record: Record, promotion: Promotion) -> Bool {
+  is_above_start(record.student, promotion) and every _, other in record.promotions {
+    is_before(other.day, promotion.day) and other.level < promotion.level
+      or is_before(promotion.day, other.day) and promotion.level < other.level
+  }
 }
 
 pub spec fn result_fits(record: Record, grading: Int, given: Result) -> Bool {
