@@ -7,7 +7,7 @@ limits src/main.stet
 
   // A group's key counts as unchecked SQL, since it could name any table.
   only src/roster may use db.unchecked
-  only src/roster, src/ranks may use server/tables
+  only src/roster, src/ranks, src/gradings may use server/tables
 
   // Only a start changes an account without the head instructor's permission.
   only src/instructors may use members.allowed_by_app

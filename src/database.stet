@@ -101,5 +101,36 @@ pub Migrations is db.Schema {
       "student",
       "not exists (select 1 from result where student_id = new.id and day < new.started_on)",
     ),
+    db.step(
+      "create_graded_line",
+      """
+        create table graded_line (
+          grading_id bigint not null,
+          student_id bigint not null,
+          place bigint not null,
+          name text not null,
+          rank text not null,
+          status text not null,
+          lacks text[] not null,
+          level bigint not null,
+          since date not null,
+          suspended boolean not null,
+          classes bigint not null,
+          days_in_grade bigint not null,
+          months_in_grade bigint not null,
+          age bigint not null,
+          last_failed date,
+          rule text,
+          outcome text not null,
+          new_level bigint,
+          new_rank text,
+          reason text,
+          primary key (grading_id, student_id),
+          foreign key (grading_id, student_id) references result on delete cascade,
+          constraint pass_is_explained
+            check (outcome = 'failed' or status = 'eligible' or reason is not null))
+        """,
+    ),
+    db_rules.on_update("graded_line_is_final", "graded_line", "false"),
   ]
 }

@@ -1,5 +1,6 @@
 // A student's line of the list, and of the panel's sheet.
 import format { Flat }
+import sql { Row }
 import ./dates { Day }
 import ./ranks { Level, Rank }
 import ./record { Record }
@@ -15,6 +16,8 @@ pub data Line {
   lacks: List<Text>,
   standing: Flat<Standing>,
 }
+
+pub Line is Row { id as "student_id" }
 
 // The school's ranks, and the rules of those that have one.
 pub data Ladder { ranks: Map<Level, Rank>, rules: Map<Level, Rule> }

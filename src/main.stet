@@ -13,17 +13,19 @@ import server/session
 import server/session_sql
 import ./database
 import ./eligibility
+import ./gradings
 import ./instructors { accounts, head_role }
 import ./ranks
 import ./roster
 import ./rule
 import ./students
 
-// Every change to an existing record goes through `roster.update`, which keeps the record's rules.
+// Every change to an existing record goes through `roster.keep_rules`.
 claim never uses Db.write except [
   roster.add,
   roster.update,
   roster.remove,
+  gradings.save,
   ranks.save_rank,
   ranks.remove_rank,
   ranks.set_rule,
@@ -60,6 +62,7 @@ fn add_routes(edit router: http.Router<Text>) {
   // than the usual limit of 250 ms.
   router.with(http.Options { cpu: 1s }, group => students.add_routes(edit group))
   router.with(http.Options { cpu: 5s }, group => eligibility.add_routes(edit group))
+  router.with(http.Options { cpu: 5s }, group => gradings.add_routes(edit group))
   router.health("/healthz", () => true)
 }
 

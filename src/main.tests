@@ -4,8 +4,8 @@ import server/access_test { Customer }
 import server/scenarios
 import server/test_db
 import ./school {
-  attend, details, enrolled, hire, promoted, put_rule, school_keys, signed_in, span, suspended,
-  with_server,
+  attend, details, enrolled, graded, hire, passes, promoted, put_rule, school_keys, signed_in, span,
+  suspended, with_server,
 }
 
 with scenarios
@@ -32,6 +32,8 @@ fn set_up_instructor(name: Str) -> Customer {
   suspension = suspended(instructor, student, "2026-03-01").int_at("id")
   _ = instructor.put("{student}/suspensions/{suspension}", span("2026-03-01", "2026-03-10"))
   _ = promoted(head, student, "2026-06-01", 20)
+  grading = graded(head, "2026-06-20", [passes(student, 30, "Ready")]).int_at("id")
+  _ = instructor.get("/gradings/{grading}")
   for path in ["/eligibility", "/eligibility.csv"] { _ = instructor.get("{path}?date=2026-07-01") }
 
   Customer {
@@ -41,6 +43,8 @@ fn set_up_instructor(name: Str) -> Customer {
       ([instructor], "select * from rank"),
       ([instructor], "select * from student"),
       ([instructor], "select * from promotion"),
+      ([instructor], "select * from grading"),
+      ([instructor], "select * from graded_line"),
     ],
     refused: [(instructor, "/instructors/*")],
   }

@@ -7,7 +7,7 @@ import random
 import time { Date }
 import server/scenarios { Reply, TestClient, kill, start }
 import ./school {
-  attend, details, enrolled, open_school, promoted, put_rule, school_keys, span, suspended,
+  attend, details, enrolled, open_school, promoted, put_rule, rows_at, school_keys, span, suspended,
   with_server,
 }
 
@@ -127,13 +127,6 @@ fn Pupil.change(edit self, head: TestClient, edit rng: random.Rng) -> Reply? {
 
 fn new_id(reply: Reply) -> Int {
   if reply.status() == 201 { reply.int_at("id") } else { 0 }
-}
-
-// Returns the fields of each item of a list in the reply, joined by `|`.
-fn rows_at(reply: Reply, list: Str, fields: [Str]) -> List<Text> {
-  List.filled_by(reply.int_at("{list}.size"), i => {
-    fields.map(field => copy reply.json_at("{list}.{i}.{field}").trim_chars("\"")).join("|")
-  })
 }
 
 fn check_record(head: TestClient, pupil: Pupil) {

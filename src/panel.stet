@@ -1,6 +1,7 @@
 // Decides whether each of a grading's results can be saved, and what's kept of it.
 import format { Flat }
 import json { Json }
+import sql { Row }
 import ./dates { Day }
 import ./line { Ladder, Line }
 import ./meaning { is_true_of }
@@ -27,6 +28,7 @@ pub data Graded {
 }
 
 pub Graded is Json { writes_null = true }
+pub Graded is Row
 
 // A result is refused with the first of these that applies.
 pub type Code =

@@ -86,6 +86,16 @@ const students_per_batch = 50
 // day. src/cut_down.stet says just what it has to hold, and proves that this is enough.
 pub fn each_for_grading(edit tx: Tx, day: Day, visit: fn(Int, Record)) {
   students = tx.all<Stored<Student>>("select * from {Students.rows()} order by id")
+  visit_cut_down(edit tx, students, day, visit)
+}
+
+// Does the same for the students who have these ids.
+pub fn some_for_grading(edit tx: Tx, ids: [Int], day: Day, visit: fn(Int, Record)) {
+  students = tx.all<Stored<Student>>("select * from {Students.rows()} where id = any({ids})")
+  visit_cut_down(edit tx, students, day, visit)
+}
+
+fn visit_cut_down(edit tx: Tx, students: [Stored<Student>], day: Day, visit: fn(Int, Record)) {
   for batch in students.chunks(students_per_batch) {
     var records = Map.of(batch, row => (row.id, Record { student: row.value }))
     ids = records.keys()

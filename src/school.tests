@@ -89,3 +89,33 @@ pub fn promoted(client: TestClient, student: Str, day: Str, level: Int) -> Reply
 pub fn put_rule(client: TestClient, level: Int, rule: Str) -> Reply {
   client.put("/ranks/{level}/rule", json.object().put("rule", rule).finish())
 }
+
+pub fn id_of(student: Str) -> Int {
+  student.trim_prefix("/students/").to_int() else panic("no id")
+}
+
+pub fn passes(student: Str, level: Int? = none, reason: Str? = none) -> Text {
+  var sent = json.object().put("student", id_of(student)).put("outcome", "passed")
+  if level is some(named) { sent = sent.put("level", named) }
+  if reason is some(given) { sent = sent.put("reason", given) }
+  sent.finish()
+}
+
+pub fn flunks(student: Str) -> Text {
+  json.object().put("student", id_of(student)).put("outcome", "failed").finish()
+}
+
+pub fn graded(client: TestClient, day: Str, results: [Text]) -> Reply {
+  client.post("/gradings", "\{\"day\": \"{day}\", \"results\": [{results.join(", ")}]}")
+}
+
+pub fn is_refused(reply: Reply, status: Int, code: Str) -> Bool {
+  reply.status() == status and reply.text_at("code") == code
+}
+
+// Returns the fields of each item of a list in the reply, joined by `|`.
+pub fn rows_at(reply: Reply, list: Str, fields: [Str]) -> List<Text> {
+  List.filled_by(reply.int_at("{list}.size"), i => {
+    fields.map(field => copy reply.json_at("{list}.{i}.{field}").trim_chars("\"")).join("|")
+  })
+}

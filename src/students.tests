@@ -1,18 +1,15 @@
 import keys
 import tasks
 import server/db
-import server/scenarios { Reply }
+import server/scenarios
 import server/test_db
 import ./school {
-  attend, details, enrolled, hire, open_school, promoted, school_keys, span, suspended, with_server,
+  attend, details, enrolled, hire, is_refused, open_school, promoted, school_keys, span, suspended,
+  with_server,
 }
 
 with scenarios
 with keys.Keys, KeyChecks = school_keys()
-
-fn is_refused(reply: Reply, status: Int, code: Str) -> Bool {
-  reply.status() == status and reply.text_at("code") == code
-}
 
 test "the head instructor enrolls and removes students" {
   with_server(() => {

@@ -1,0 +1,178 @@
+import keys
+import server/scenarios { Reply, TestClient, kill, start }
+import ./school {
+  attend, details, enrolled, flunks, graded, hire, id_of, is_refused, open_school, passes, promoted,
+  put_rule, rows_at, school_keys, suspended, with_server,
+}
+
+with scenarios
+with keys.Keys, KeyChecks = school_keys()
+
+const white_rule = "classes >= 2 and months_in_grade >= 3"
+
+// Each student's path.
+data Club { head: TestClient, kim: Text, lee: Text, max: Text, ada: Text, ned: Text }
+
+fn open_club() -> Club {
+  head = open_school()
+  _ = (head.put("/ranks/30", `{"name": "Orange"}`), put_rule(head, 10, white_rule))
+  [kim, lee, max, ada, ned] = ["Kim", "Lee", "Max", "Ada", "Ned"].map(
+    name => enrolled(head, details(name, born_on: "2012-05-01"))
+  ) else panic("five names")
+  for student in [kim, lee, max] { _ = attend(head, student, "2026-01-05") }
+  for student in [kim, lee] { _ = attend(head, student, "2026-01-12") }
+  _ = suspended(head, ada, "2026-05-01", "2026-05-31")
+  Club { head, kim, lee, max, ada, ned }
+}
+
+// Passes Kim and Max and fails Lee, and returns the grading's path.
+fn Club.grade_in_april(self) -> Text {
+  results = [passes(@kim), flunks(@lee), passes(@max, 30, "Trained at another club")]
+  reply = graded(@head, "2026-04-25", results)
+  expect reply.status() == 201
+  "/gradings/{reply.int_at("id")}"
+}
+
+// Changes the rule, the ranks and Kim's record under the April grading.
+fn Club.change_everything(self) {
+  replies = [
+    put_rule(@head, 10, "classes >= 48"),
+    @head.put("/ranks/20", `{"name": "Gold"}`),
+    @head.put(@kim, details("Kimberly", born_on: "2012-05-01")),
+    @head.delete("{@kim}/classes/{@head.get(@kim).int_at("classes.0.id")}"),
+    suspended(@head, @kim, "2026-02-01", "2026-02-10"),
+  ]
+  expect replies.map(reply => reply.status()) == [200, 200, 204, 204, 201]
+}
+
+fn Club.listed(self, day: Str, fields: [Str]) -> List<Text> {
+  rows_at(@head.get("/eligibility?date={day}"), "students", fields)
+}
+
+fn refusals(reply: Reply) -> List<Text> {
+  expect is_refused(reply, 409, "results_refused")
+  rows_at(reply, "refused", ["student", "code"])
+}
+
+test "a grading that passes someone who isn't eligible, with no reason, saves nothing" {
+  with_server(() => {
+    club = open_club()
+    results = [passes(club.kim), flunks(club.lee), passes(club.max, 30)]
+    expect refusals(graded(club.head, "2026-04-25", results)) == ["3|needs_reason"]
+    expect club.head.get(club.kim).int_at("promotions.size") == 0
+  })
+}
+
+test "a pass promotes, and a failure only shows on the next list" {
+  with_server(() => {
+    club = open_club()
+    _ = club.grade_in_april()
+    fields = ["name", "rank", "status", "figures.classes", "figures.days_in_grade", "last_failed"]
+    expect club.listed("2026-04-26", fields) == [
+      "Lee|White|eligible|2|115|2026-04-25", "Ada|White|close|0|115|null",
+      "Ned|White|close|0|115|null", "Kim|Yellow|no_rule|0|1|null", "Max|Orange|no_rule|0|1|null",
+    ]
+    expect club.head.get("/eligibility.csv?date=2026-04-26")
+      .contains("2,Lee,White,eligible,no,2026-01-01,2,115,3,13,,2026-04-25\r\n")
+    expect club.listed("2026-04-24", ["name", "last_failed"]).has("Lee|null")
+  })
+}
+
+test "a grading keeps what the panel saw, whatever changes later" {
+  with_server(() => {
+    club = open_club()
+    path = club.grade_in_april()
+    shown = club.head.get(path)
+    expect shown.text_at("day") == "2026-04-25" and "/gradings/{shown.int_at("id")}" == path
+    expect rows_at(shown, "results", [
+      "rank", "level", "rule", "since", "suspended", "figures.days_in_grade",
+      "figures.months_in_grade", "figures.age", "last_failed",
+    ]) == List.filled(3, "White|10|{white_rule}|2026-01-01|false|114|3|13|null")
+    expect rows_at(shown, "results", [
+      "id", "name", "status", "figures.classes", "lacks", "outcome", "new_level", "new_rank",
+      "reason",
+    ])
+      == [
+        "1|Kim|eligible|2|[]|passed|20|Yellow|null",
+        "2|Lee|eligible|2|[]|failed|null|null|null",
+        `3|Max|close|1|["1 more class (has 1 of 2)"]|passed|30|Orange|Trained at another club`,
+      ]
+
+    club.change_everything()
+    kill()
+    start([])
+    expect club.head.get(path).body == shown.body
+  })
+}
+
+test "each result that's refused is named with its code, in the order sent" {
+  with_server(() => {
+    club = open_club()
+    path = club.grade_in_april()
+    club.change_everything()
+    expect refusals(graded(club.head, "2026-05-10", [
+      passes(club.ada),
+      passes(club.max),
+      flunks("/students/999999"),
+      flunks(club.lee),
+      flunks(club.lee),
+      passes(club.kim, 20),
+    ]))
+      == [
+        "4|suspended", "3|no_such_rank", "999999|no_such_student", "2|already_graded",
+        "1|out_of_order",
+      ]
+    expect rows_at(club.head.get(club.lee), "results", ["grading", "day", "outcome"])
+      == ["{path.trim_prefix("/gradings/")}|2026-04-25|failed"]
+
+    twice = [flunks("/students/-1"), flunks(club.ned), flunks("/students/-1"), flunks(club.ned)]
+    expect refusals(graded(club.head, "2025-12-31", twice))
+      == ["-1|no_such_student", "5|before_start", "-1|no_such_student", "5|already_graded"]
+  })
+}
+
+test "a grading's promotion can't be removed or suspended over, and a failure is no obstacle" {
+  with_server(() => {
+    club = open_club()
+    _ = club.grade_in_april()
+    promotion = club.head.get(club.kim).int_at("promotions.0.id")
+    expect is_refused(club.head.delete("{club.kim}/promotions/{promotion}"), 409, "from_grading")
+    expect is_refused(suspended(club.head, club.kim, "2026-04-20", "2026-04-30"), 409, "suspended")
+    expect suspended(club.head, club.lee, "2026-04-20", "2026-04-30").status() == 201
+  })
+}
+
+test "a grading that isn't well formed gets 400" {
+  with_server(() => {
+    club = open_club()
+    expect is_refused(graded(club.head, "2999-01-01", [flunks(club.ned)]), 400, "in_the_future")
+    for results in [
+      List<Text>(),
+      List.filled(301, flunks(club.ned)),
+      [`{"student": 5, "outcome": "failed", "level": 20}`],
+      [`{"student": 5, "outcome": "absent"}`],
+      [`{"student": 5}`],
+      [passes(club.kim, reason: " \u{a0}")],
+      [passes(club.kim, reason: "é".repeat(201))],
+      [passes(club.kim, reason: "a\u{0}")],
+    ] {
+      expect graded(club.head, "2026-04-25", results).status() == 400
+    }
+
+    expect graded(club.head, "2026-04-25", [passes(club.kim, reason: "é".repeat(200))]).status()
+      == 201
+  })
+}
+
+test "a retry doesn't record a grading twice, even if a reply is lost" {
+  with_server(() => {
+    club = open_club()
+    (head, results) = (club.head.with_header("idempotency-key", "k"), [passes(club.kim)])
+    expect graded(head, "2026-01-02", results).status() == 409
+    _ = simulate(only: [:lost_reply], () => graded(head, "2026-04-25", results))
+    again = graded(head, "2026-04-25", results)
+    expect again.status() == 201
+    expect rows_at(club.head.get(club.kim), "results", ["grading"]) == [again.json_at("id")]
+    expect is_refused(graded(head, "2026-04-26", results), 409, "key_reused")
+  })
+}
