@@ -8,7 +8,7 @@ import server/http { SignedIn }
 import server/sheets
 import server/verbs { Verbs }
 import ./dates { Day }
-import ./line { Ladder, Line, headings }
+import ./line { Ladder, Line, column_formats, headings }
 import ./ranks
 import ./roster
 import ./standing { Margin, MarginClasses, MarginDays, default_margin }
@@ -31,7 +31,7 @@ fn show_list(_: SignedIn<Text>, edit tx: Tx, asked: Asked) -> Listing {
 }
 
 fn export_list(_: SignedIn<Text>, edit tx: Tx, asked: Asked) -> http.Response {
-  var sheet = csv.Writer.for_people(',', [:general, :words, :words])
+  var sheet = csv.Writer.for_people(',', column_formats())
   sheet.write_row(headings)
   for line in draw_up(edit tx, asked) { sheet.write_row(line.cells()) }
 

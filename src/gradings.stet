@@ -1,15 +1,18 @@
 // The routes for gradings. A result is in its student's record, and what the panel saw is kept
 // here.
+import csv
 import error
 import json { Json }
 import sql { Row }
-import server/db { Tx }
+import server/db { Page, Tx }
 import server/http { Created, SignedIn, Staff }
+import server/owned
 import server/row
+import server/sheets
 import server/tables
 import server/verbs { Verbs }
 import ./dates { Day }
-import ./line { Ladder }
+import ./line { Ladder, column_formats, headings }
 import ./panel { Code, Decision, Graded, SentResult }
 import ./ranks
 import ./record { Result }
@@ -27,7 +30,9 @@ pub fn add_routes(edit router: http.Router<Text>) {
     group.change("POST /gradings", record_grading)
   })
 
+  router.query("GET /gradings", list_gradings)
   router.query("GET /gradings/:id", show_grading)
+  router.query("GET /gradings/:id/results.csv", export_results)
 }
 
 type SentResults = List<SentResult> where 1 <= it.size <= 300, "must have 1 to 300 results"
@@ -103,9 +108,39 @@ fn save(edit tx: Tx, day: Day, results: [Graded]) -> Int {
   id
 }
 
+data Summary is Json, Row { id: Int, day: Day, passed: Int, failed: Int }
+
+fn list_gradings(_: SignedIn<Text>, edit tx: Tx, wanted: owned.Wanted<200>) -> Page<Summary> {
+  summaries: sql.Rows<Summary> = """
+    select grading.id, grading.day, counts.passed, counts.failed
+    from {Gradings.rows()} cross join lateral (
+      select count(*) filter (where outcome = 'passed') as passed,
+        count(*) filter (where outcome = 'failed') as failed
+      from {GradedLines.rows()} where grading_id = grading.id) as counts
+    """
+  tx.page<Summary>(summaries, "day desc, id desc", wanted.page())
+}
+
 data Grading is Json { id: Int, day: Day, results: List<Graded> }
 
 fn show_grading(_: SignedIn<Text>, edit tx: Tx, id: Int) -> Grading { load(edit tx, id) }
+
+fn export_results(_: SignedIn<Text>, edit tx: Tx, id: Int) -> http.Response {
+  grading = load(edit tx, id)
+  var sheet = csv.Writer.for_people(',', column_formats() + List.filled(4, csv.ColumnFormat.words))
+  sheet.write_row(headings + ["rule", "outcome", "new_rank", "reason"])
+  for graded in grading.results {
+    added: List<Text> = [
+      graded.rule else "",
+      graded.outcome.name,
+      graded.new_rank else "",
+      graded.reason else "",
+    ]
+    sheet.write_row(graded.line.value.cells() + added)
+  }
+
+  sheets.download("results-{grading.day}.csv", sheet)
+}
 
 fn load(edit tx: Tx, id: Int) -> Grading {
   Grading {

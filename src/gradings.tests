@@ -1,3 +1,4 @@
+import csv
 import keys
 import server/scenarios { Reply, TestClient, kill, start }
 import ./school {
@@ -49,6 +50,10 @@ fn Club.listed(self, day: Str, fields: [Str]) -> List<Text> {
   rows_at(@head.get("/eligibility?date={day}"), "students", fields)
 }
 
+fn Club.gradings(self) -> List<Text> {
+  rows_at(@head.get("/gradings"), "items", ["day", "passed", "failed"])
+}
+
 fn refusals(reply: Reply) -> List<Text> {
   expect is_refused(reply, 409, "results_refused")
   rows_at(reply, "refused", ["student", "code"])
@@ -59,6 +64,7 @@ test "a grading that passes someone who isn't eligible, with no reason, saves no
     club = open_club()
     results = [passes(club.kim), flunks(club.lee), passes(club.max, 30)]
     expect refusals(graded(club.head, "2026-04-25", results)) == ["3|needs_reason"]
+    expect club.gradings().is_empty()
     expect club.head.get(club.kim).int_at("promotions.size") == 0
   })
 }
@@ -67,6 +73,7 @@ test "a pass promotes, and a failure only shows on the next list" {
   with_server(() => {
     club = open_club()
     _ = club.grade_in_april()
+    expect club.gradings() == ["2026-04-25|2|1"]
     fields = ["name", "rank", "status", "figures.classes", "figures.days_in_grade", "last_failed"]
     expect club.listed("2026-04-26", fields) == [
       "Lee|White|eligible|2|115|2026-04-25", "Ada|White|close|0|115|null",
@@ -98,10 +105,20 @@ test "a grading keeps what the panel saw, whatever changes later" {
         `3|Max|close|1|["1 more class (has 1 of 2)"]|passed|30|Orange|Trained at another club`,
       ]
 
+    sheet = club.head.get("{path}/results.csv")
+    expect sheet.header("content-disposition").contains("results-2026-04-25.csv")
+    expect csv.rows(sheet.body, ',').map(cells => cells.join("|")) == [
+      "id|name|rank|status|suspended|since|classes|days_in_grade|months_in_grade|age|lacks|last_failed|rule|outcome|new_rank|reason",
+      "1|Kim|White|eligible|no|2026-01-01|2|114|3|13|||{white_rule}|passed|Yellow|",
+      "2|Lee|White|eligible|no|2026-01-01|2|114|3|13|||{white_rule}|failed||",
+      "3|Max|White|close|no|2026-01-01|1|114|3|13|1 more class (has 1 of 2)||{white_rule}|passed|Orange|Trained at another club",
+    ]
+
     club.change_everything()
     kill()
     start([])
     expect club.head.get(path).body == shown.body
+    expect club.head.get("{path}/results.csv").body == sheet.body
   })
 }
 
@@ -174,5 +191,38 @@ test "a retry doesn't record a grading twice, even if a reply is lost" {
     expect again.status() == 201
     expect rows_at(club.head.get(club.kim), "results", ["grading"]) == [again.json_at("id")]
     expect is_refused(graded(head, "2026-04-26", results), 409, "key_reused")
+  })
+}
+
+test "a reason can't run as a formula" {
+  with_server(() => {
+    club = open_club()
+    id = graded(club.head, "2026-04-25", [passes(club.ned, reason: "=1+1")]).int_at("id")
+    expect csv.rows(club.head.get("/gradings/{id}/results.csv").body, ',')[1][15] == "'=1+1"
+  })
+}
+
+test "gradings are listed in pages from the latest, and a student's results from the oldest" {
+  with_server(() => {
+    club = open_club()
+    for (day, student) in [
+      ("03-01", club.ned),
+      ("02-01", club.ned),
+      ("03-01", club.lee),
+      ("04-01", club.ned),
+    ] {
+      expect graded(club.head, "2026-{day}", [flunks(student)]).status() == 201
+    }
+
+    first = club.head.get("/gradings?limit=2")
+    second = club.head.get("/gradings?limit=2&after={first.text_at("next")}")
+    expect [first, second].map(page => rows_at(page, "items", ["id"]).join(" ")) == ["4 3", "1 2"]
+    expect rows_at(club.head.get(club.ned), "results", ["grading"]) == ["2", "1", "4"]
+
+    // The line has the failure before this one.
+    expect club.head.get("/gradings/4").text_at("results.0.last_failed") == "2026-03-01"
+    expect ["/gradings/5", "/gradings/5/results.csv"].all(
+      path => club.head.get(path).status() == 404
+    )
   })
 }

@@ -1,4 +1,5 @@
 // A student's line of the list, and of the panel's sheet.
+import csv
 import format { Flat }
 import sql { Row }
 import ./dates { Day }
@@ -50,6 +51,10 @@ pub const headings: List<Text> = [
   "id", "name", "rank", "status", "suspended", "since", "classes", "days_in_grade",
   "months_in_grade", "age", "lacks", "last_failed",
 ]
+
+pub fn column_formats() -> List<csv.ColumnFormat> {
+  headings.map(heading => if heading is "name" | "rank" { :words } else { :general })
+}
 
 pub fn Line.cells(self) -> List<Text> {
   standing = @standing.value

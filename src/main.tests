@@ -33,7 +33,7 @@ fn set_up_instructor(name: Str) -> Customer {
   _ = instructor.put("{student}/suspensions/{suspension}", span("2026-03-01", "2026-03-10"))
   _ = promoted(head, student, "2026-06-01", 20)
   grading = graded(head, "2026-06-20", [passes(student, 30, "Ready")]).int_at("id")
-  _ = instructor.get("/gradings/{grading}")
+  for path in ["", "/{grading}", "/{grading}/results.csv"] { _ = instructor.get("/gradings{path}") }
   for path in ["/eligibility", "/eligibility.csv"] { _ = instructor.get("{path}?date=2026-07-01") }
 
   Customer {
