@@ -33,6 +33,7 @@ pub fn add_routes(edit router: http.Router<Text>) {
   router.query("GET /gradings", list_gradings)
   router.query("GET /gradings/:id", show_grading)
   router.query("GET /gradings/:id/results.csv", export_results)
+  router.change("DELETE /gradings/:id", undo_grading)
 }
 
 type SentResults = List<SentResult> where 1 <= it.size <= 300, "must have 1 to 300 results"
@@ -106,6 +107,12 @@ fn save(edit tx: Tx, day: Day, results: [Graded]) -> Int {
     }),
   )
   id
+}
+
+// The results take their lines with them.
+fn undo_grading(_: Staff<Text>, edit tx: Tx, id: Int) {
+  roster.remove_results(edit tx, id)
+  tx.must_change("delete from {Gradings.rows()} where id = {id}")
 }
 
 data Summary is Json, Row { id: Int, day: Day, passed: Int, failed: Int }

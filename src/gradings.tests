@@ -226,3 +226,56 @@ test "gradings are listed in pages from the latest, and a student's results from
     )
   })
 }
+
+test "undoing a grading removes its results and its promotions, and no others" {
+  with_server(() => {
+    club = open_club()
+    (head, path) = (club.head, club.grade_in_april())
+    club.change_everything()
+    expect promoted(head, club.kim, "2026-09-01", 30).status() == 201
+    expect head.delete(path).status() == 204
+    expect head.get(path).status() == 404 and head.delete(path).status() == 404
+    expect club.gradings().is_empty() and head.get(club.lee).int_at("results.size") == 0
+    expect head.get(club.max).int_at("promotions.size") == 0
+    expect rows_at(head.get(club.kim), "promotions", ["day"]) == ["2026-09-01"]
+    expect club.listed("2026-04-26", ["rank", "since", "last_failed"])
+      == List.filled(5, "White|2026-01-01|null")
+  })
+}
+
+test "a later grading stays as it was when an earlier one is undone, and its rank is removed" {
+  with_server(() => {
+    club = open_club()
+    (head, april) = (club.head, club.grade_in_april())
+    id = graded(head, "2026-10-01", [passes(club.kim, reason: "Ready")]).int_at("id")
+    shown = head.get("/gradings/{id}")
+    expect rows_at(shown, "results", ["rank", "status", "rule", "new_rank"])
+      == ["Yellow|no_rule|null|Orange"]
+
+    expect head.delete(april).status() == 204 and head.delete("/ranks/20").status() == 204
+    expect head.get("/gradings/{id}").body == shown.body
+    expect rows_at(head.get(club.kim), "promotions", ["day", "level"]) == ["2026-10-01|30"]
+  })
+}
+
+test "removing a student removes their results, and the grading stays" {
+  with_server(() => {
+    club = open_club()
+    (head, path) = (club.head, club.grade_in_april())
+    expect head.delete(club.kim).status() == 204
+    expect rows_at(head.get(path), "results", ["name"]) == ["Lee", "Max"]
+    for student in [club.lee, club.max] { expect head.delete(student).status() == 204 }
+    expect club.gradings() == ["2026-04-25|0|0"] and head.get(path).json_at("results") == "[]"
+    expect head.delete(path).status() == 204
+  })
+}
+
+test "any instructor reads gradings, and only the head instructor records or undoes one" {
+  with_server(() => {
+    club = open_club()
+    (ana, path) = (hire(club.head, "ana"), club.grade_in_april())
+    expect ["/gradings", path, "{path}/results.csv"].all(shown => ana.get(shown).status() == 200)
+    expect graded(ana, "2026-06-01", [flunks(club.ned)]).status() == 403
+    expect ana.delete(path).status() == 403
+  })
+}

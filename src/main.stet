@@ -26,6 +26,7 @@ claim never uses Db.write except [
   roster.update,
   roster.remove,
   gradings.save,
+  gradings.undo_grading,
   ranks.save_rank,
   ranks.remove_rank,
   ranks.set_rule,

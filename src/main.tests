@@ -4,8 +4,8 @@ import server/access_test { Customer }
 import server/scenarios
 import server/test_db
 import ./school {
-  attend, details, enrolled, graded, hire, passes, promoted, put_rule, school_keys, signed_in, span,
-  suspended, with_server,
+  attend, details, enrolled, flunks, graded, hire, passes, promoted, put_rule, school_keys,
+  signed_in, span, suspended, with_server,
 }
 
 with scenarios
@@ -32,7 +32,10 @@ fn set_up_instructor(name: Str) -> Customer {
   suspension = suspended(instructor, student, "2026-03-01").int_at("id")
   _ = instructor.put("{student}/suspensions/{suspension}", span("2026-03-01", "2026-03-10"))
   _ = promoted(head, student, "2026-06-01", 20)
-  grading = graded(head, "2026-06-20", [passes(student, 30, "Ready")]).int_at("id")
+  grading = graded(head, "2026-06-20", [flunks(student)]).int_at("id")
+  undone = graded(head, "2026-06-21", [passes(student, 30, "Ready")]).int_at("id")
+  _ = instructor.get("/gradings?after={instructor.get("/gradings?limit=1").text_at("next")}")
+  _ = head.delete("/gradings/{undone}")
   for path in ["", "/{grading}", "/{grading}/results.csv"] { _ = instructor.get("/gradings{path}") }
   for path in ["/eligibility", "/eligibility.csv"] { _ = instructor.get("{path}?date=2026-07-01") }
 
