@@ -1,6 +1,9 @@
 import csv
 import keys
+import tasks
+import server/db
 import server/scenarios { Reply, TestClient, kill, start }
+import server/test_db
 import ./school {
   attend, details, enrolled, flunks, graded, hire, id_of, is_refused, open_school, passes, promoted,
   put_rule, rows_at, school_keys, suspended, with_server,
@@ -277,5 +280,101 @@ test "any instructor reads gradings, and only the head instructor records or und
     expect ["/gradings", path, "{path}/results.csv"].all(shown => ana.get(shown).status() == 200)
     expect graded(ana, "2026-06-01", [flunks(club.ned)]).status() == 403
     expect ana.delete(path).status() == 403
+  })
+}
+
+test "of two copies of a grading that are sent at once, one is saved" {
+  with_server(() => {
+    club = open_club()
+    (head, ned) = (club.head, club.ned)
+    _ = club.grade_in_april()
+    replies = simulate(only: [], () => tasks.map_index(2, _ => graded(head, "2026-06-01", [
+      flunks(ned),
+    ]))).sorted_by(reply => reply.status())
+    expect replies[0].status() == 201 and refusals(replies[1]) == ["5|already_graded"]
+
+    later = details("Ned", born_on: "2012-05-01", started_on: "2026-06-02")
+    expect is_refused(head.put(ned, later), 409, "before_start")
+    expect promoted(head, ned, "2026-06-10", 20).status() == 201
+    expect club.listed("2026-06-09", ["name", "last_failed"]).has("Ned|2026-06-01")
+    expect club.listed("2026-06-10", ["name", "last_failed"]).has("Ned|null")
+    expect head.delete(ned).status() == 204
+    expect club.gradings() == ["2026-06-01|0|0", "2026-04-25|2|1"]
+  })
+}
+
+type Rival = suspend | promote | start_later | remove_student | remove_rank | grade_in_reverse
+
+fn Club.send(self, rival: Rival) -> Reply {
+  match rival {
+    :suspend => suspended(@head, @ned, "2026-04-01")
+    :promote => promoted(@head, @ned, "2026-04-25", 30)
+    :start_later => @head.put(@ned, details("Ned", started_on: "2026-05-01"))
+    :remove_student => @head.delete(@ned)
+    :remove_rank => @head.delete("/ranks/20")
+    :grade_in_reverse => graded(@head, "2026-04-25", [flunks(@ned), flunks(@kim)])
+  }
+}
+
+test "a grading that races a change which clashes with it is saved whole or not at all" {
+  set_time_limit(3m)
+  rival = each(Rival.all)
+  with_server(() => {
+    club = open_club()
+    results = [passes(club.kim, 20), passes(club.ned, 20, "Ready")]
+    statuses = simulate(only: [], () => tasks.map_index(2, i => {
+      (if i == 0 { graded(club.head, "2026-04-25", results) } else { club.send(rival) }).status()
+    }))
+
+    expect statuses[0] is 201 | 409
+    is_saved = statuses[0] == 201
+    expect statuses[1] == match rival {
+      :remove_student => 204
+      :start_later | :remove_rank => if is_saved { 409 } else { 204 }
+      else => if is_saved { 409 } else { 201 }
+    }
+
+    expect club.head.get(club.kim).int_at("promotions.size") == Int(is_saved)
+    expect club.gradings() == match rival {
+      :remove_student if is_saved => ["2026-04-25|1|0"]
+      _ if is_saved => ["2026-04-25|2|0"]
+      :grade_in_reverse => ["2026-04-25|0|2"]
+      else => List<Text>()
+    }
+  })
+}
+
+test "a grading is undone once, and whole, if that's asked for twice at once" {
+  with_server(() => {
+    club = open_club()
+    path = club.grade_in_april()
+    statuses = simulate(only: [], () => tasks.map_index(2, _ => club.head.delete(path).status()))
+    expect statuses.sorted() == [204, 404]
+    expect club.listed("2026-04-26", ["rank", "last_failed"]) == List.filled(5, "White|null")
+  })
+}
+
+fn refusal_of(statement: Sql) -> Text {
+  with db.Pool = db.new_pool(), db.Db = test_db.of_scene() {
+    _ = db.execute(db.unchecked(statement)) catch e { return e.operator_message() }
+  }
+
+  ""
+}
+
+test "the database keeps a grading's rules, whoever writes to it" {
+  with_server(() => {
+    club = open_club()
+    path = club.grade_in_april()
+    _ = graded(club.head, "2026-02-01", [flunks(club.ned)])
+    shown = club.head.get(path).body
+    expect refusal_of("delete from promotion").contains("pass_has_its_promotion")
+    expect refusal_of("update promotion set level = 30").contains("pass_has_its_promotion")
+    expect refusal_of("delete from grading").contains("result_day_grading_id_fkey")
+    expect refusal_of("update graded_line set name = 'Someone'").contains("graded_line_is_final")
+    expect refusal_of("update graded_line set reason = null").contains("pass_is_explained")
+    expect refusal_of("update student set started_on = '2026-02-02' where id = 5")
+      .contains("start_precedes_results")
+    expect club.head.get(path).body == shown
   })
 }
