@@ -7,8 +7,8 @@ import random
 import time { Date }
 import server/scenarios { Reply, TestClient, kill, start }
 import ./school {
-  attend, details, enrolled, open_school, promoted, put_rule, rows_at, school_keys, span, suspended,
-  with_server,
+  attend, details, enrolled, flunks, graded, id_of, open_school, passes, promoted, put_rule,
+  rows_at, school_keys, span, suspended, with_server,
 }
 
 with scenarios
@@ -27,6 +27,9 @@ data Attended { id: Int, day: Text, minute: Int }
 data Barred { id: Int, first: Text, last: Text? }
 data Reached { id: Int, day: Text, level: Int }
 
+// `seen` is the student's row of the panel's sheet, from just before the grading.
+data Sat { grading: Int, day: Text, passed: Bool, seen: Text }
+
 data Pupil {
   path: Text,
   name: Text,
@@ -34,6 +37,7 @@ data Pupil {
   classes: List<Attended> = [],
   suspensions: List<Barred> = [],
   promotions: List<Reached> = [],
+  results: List<Sat> = [],
 }
 
 fn Attended.is_near(self, other: Attended) -> Bool {
@@ -55,20 +59,23 @@ fn Pupil.makes_sense(self) -> Bool {
     and @classes.all(class => class.day >= @started)
     and @suspensions.all(barred => barred.first >= @started)
     and @promotions.all(rank => not @is_barred(rank.day))
+    and @results.all(sat => sat.day >= @started)
+    and @results.all(sat => not sat.passed or @promotions.any(rank => rank.day == sat.day))
 }
 
 fn date(text: Str) -> Date { Date.parse(text) else panic("not a date") }
 
-// Lives through the days one at a time, and returns the student's row of the sheet, from its rank
-// to its age. Being close is turned off. White's rule is `classes >= 1`, Yellow's is
-// `months_in_grade >= 1`, and Green has none.
+// Lives through the days one at a time, and returns the student's row of the sheet, from its name
+// to its age, and then its last failure. Being close is turned off. White's rule is `classes >= 1`,
+// Yellow's is `months_in_grade >= 1`, and Green has none.
 fn Pupil.row_on(self, grading: Str) -> Text {
-  var level = 10, since = @started, classes = 0, served = 0
+  var level = 10, since = @started, classes = 0, served = 0, failed = ""
   for each_day in date(@started).through(date(grading)) {
     day = "{each_day}"
     classes += @classes.count(class => class.day == day)
+    if @results.any(sat => sat.day == day and not sat.passed) { failed = day }
     if @promotions.first_where(rank => rank.day == day) is some(rank) {
-      (level, since, classes, served) = (rank.level, day, 0, 0)
+      (level, since, classes, served, failed) = (rank.level, day, 0, 0, "")
     }
 
     if day != grading and not @is_barred(day) { served += 1 }
@@ -84,7 +91,7 @@ fn Pupil.row_on(self, grading: Str) -> Text {
 
   marked = if @is_barred(grading) { "yes" } else { "no" }
   age = if grading < "2026-05-01" { 15 } else { 16 }
-  "{@name}|{rank_and_status}|{marked}|{since}|{classes}|{served}|{months}|{age}"
+  "{@name}|{rank_and_status}|{marked}|{since}|{classes}|{served}|{months}|{age}|{failed}"
 }
 
 // Makes one random change to the model, and sends the same one to the server.
@@ -125,6 +132,77 @@ fn Pupil.change(edit self, head: TestClient, edit rng: random.Rng) -> Reply? {
   }
 }
 
+// Adds a result to the model, or returns the code that it's refused with.
+fn Pupil.sit(edit self, day: Str, passed: Bool, named: Int?, has_reason: Bool) -> Text? {
+  if @results.any(sat => sat.day == day) { return "already_graded" }
+  if day < @started { return "before_start" }
+  is_eligible = @row_on(day).contains("|eligible|")
+  @results.push(Sat { grading: 0, day, passed, seen: "" })
+  if not passed { return none }
+
+  held = @promotions.filter(rank => rank.day <= day).map(rank => rank.level).max() else 10
+  level = named else (held + 10)
+  if not levels.has(level) { return "no_such_rank" }
+  if @is_barred(day) { return "suspended" }
+  @promotions.push(Reached { id: 0, day, level })
+  if not @makes_sense() { return "out_of_order" }
+  if is_eligible or has_reason { none } else { "needs_reason" }
+}
+
+// Sends a random grading, which may name a student twice.
+fn grade(edit pupils: List<Pupil>, head: TestClient, edit rng: random.Rng) {
+  day = days[rng.below(days.size)]
+  var after = copy pupils, named = List<Int>(), sent = List<Text>(), refused = List<Text>()
+  for _ in 0..=rng.below(2) {
+    (who, passed, has_reason) = (rng.below(2), rng.below(2) == 0, rng.below(3) > 0)
+    level = [10, 20, 25, 30].get(rng.below(8))
+    reason: Str? = if has_reason { "Ready" } else { none }
+    sent.push(if passed { passes(after[who].path, level, reason) } else { flunks(after[who].path) })
+    code: Text? = if named.has(who) {
+      "already_graded"
+    } else {
+      after[who].sit(day, passed, level, has_reason)
+    }
+
+    if code is some(text) { refused.push("{id_of(after[who].path)}|{text}") }
+    named.push(who)
+  }
+
+  before = head.get("/eligibility.csv?date={day}")
+  reply = graded(head, day, sent)
+  if not refused.is_empty() {
+    expect reply.status() == 409 and rows_at(reply, "refused", ["student", "code"]) == refused
+    return
+  }
+
+  for who in named {
+    edit pupil = after[who]
+    edit sat = pupil.results.last() else panic("they've just sat it")
+    (sat.grading, sat.seen) = (reply.int_at("id"), panel_row(before, pupil.name))
+    if not sat.passed { continue }
+    made = rows_at(head.get(pupil.path), "promotions", ["day"]).find(day) else panic("no promotion")
+    edit rank = pupil.promotions.last() else panic("they've just passed")
+    rank.id = head.get(pupil.path).int_at("promotions.{made}.id")
+  }
+
+  pupils = after
+}
+
+fn undo_grading(edit pupils: List<Pupil>, head: TestClient, edit rng: random.Rng) {
+  gradings = pupils.flat_map(pupil => pupil.results.map(sat => sat.grading))
+  undone = copy rng.choice(gradings) else return
+  expect head.delete("/gradings/{undone}").status() == 204
+  for edit pupil in pupils {
+    sat = pupil.results.remove(pupil.results.find_where(sat => sat.grading == undone) else continue)
+    if sat.passed { pupil.promotions.retain(rank => rank.day != sat.day) }
+  }
+}
+
+fn panel_row(sheet: Reply, name: Str) -> Text {
+  (csv.rows(sheet.body, ',').first_where(cells => cells[1] == name)
+    else panic("no row"))[..12].join("|")
+}
+
 fn new_id(reply: Reply) -> Int {
   if reply.status() == 201 { reply.int_at("id") } else { 0 }
 }
@@ -140,24 +218,31 @@ fn check_record(head: TestClient, pupil: Pupil) {
       .sorted()
   expect rows_at(shown, "promotions", ["id", "day", "level"]).sorted()
     == pupil.promotions.map(rank => "{rank.id}|{rank.day}|{rank.level}").sorted()
+  expect rows_at(shown, "results", ["grading", "day", "outcome"])
+    == pupil.results
+      .sorted_by(sat => sat.day)
+      .map(sat => "{sat.grading}|{sat.day}|{if sat.passed { "passed" } else { "failed" }}")
+  for sat in pupil.results {
+    expect panel_row(head.get("/gradings/{sat.grading}/results.csv"), pupil.name) == sat.seen
+  }
 }
 
 fn check_list_and_sheet(head: TestClient, pupils: [Pupil], grading: Str) {
   query = "date={grading}&close_classes=0&close_days=0"
   sheet = csv.rows(head.get("/eligibility.csv?{query}").body, ',')[1..]
-  expect sheet.map(cells => cells[1..10].join("|")).sorted()
+  expect sheet.map(cells => "{cells[1..10].join("|")}|{cells[11]}").sorted()
     == pupils.filter(pupil => pupil.started <= grading).map(pupil => pupil.row_on(grading))
 
   listed = rows_at(head.get("/eligibility?{query}"), "students", [
     "id", "name", "rank", "status", "suspended", "since", "figures.classes",
-    "figures.days_in_grade", "figures.months_in_grade", "figures.age",
+    "figures.days_in_grade", "figures.months_in_grade", "figures.age", "last_failed",
   ])
-  expect listed.map(row => row.replace("true", "yes").replace("false", "no"))
-    == sheet.map(cells => cells[..10].join("|"))
+  expect listed.map(row => row.replace("true", "yes").replace("false", "no").replace("null", ""))
+    == sheet.map(cells => "{cells[..10].join("|")}|{cells[11]}")
 }
 
-test "the records, the list and the sheet agree with a plain model" (seed: u32) {
-  set_time_limit(2m)
+test "the records, the gradings, the list and the sheet agree with a plain model" (seed: u32) {
+  set_time_limit(4m)
   with_server(() => {
     head = open_school()
     _ = (put_rule(head, 10, "classes >= 1"), put_rule(head, 20, "months_in_grade >= 1"))
@@ -168,6 +253,12 @@ test "the records, the list and the sheet agree with a plain model" (seed: u32) 
     }
 
     for _ in 0..40 {
+      match rng.below(12) {
+        0..=3 => grade(edit pupils, head, edit rng)
+        4 => undo_grading(edit pupils, head, edit rng)
+        else => {}
+      }
+
       edit pupil = pupils[rng.below(2)]
       var changed = copy pupil
       reply = changed.change(head, edit rng) else continue
