@@ -1,6 +1,7 @@
 #!/usr/bin/env python3
-"""Runs the built server on a large school, and compares its list with a plain day-by-day count."""
+"""Runs the built server on a large school, compares its list with a plain day-by-day count, and grades it."""
 import csv, io, json, os, random, subprocess, time, urllib.error, urllib.request
+from concurrent.futures import ThreadPoolExecutor
 from datetime import date, timedelta
 
 STUDENTS = int(os.environ.get("STUDENTS", 2000))
@@ -144,16 +145,80 @@ def check_list(students, token):
         assert bool(line["lacks"]) == (line["status"] in ("close", "not_yet")), line
 
     sheet = expect(200, "GET", f"/eligibility.csv?date={GRADING}", token=token)
+    assert list(csv.DictReader(io.StringIO(sheet))) == [as_row(line) for line in lines]
+
+
+def as_row(line):
+    return {
+        **{field: str(line[field]) for field in ("id", "name", "rank", "status", "since")},
+        **{figure: str(value) for figure, value in line["figures"].items()},
+        "suspended": "yes" if line["suspended"] else "no",
+        "lacks": "; ".join(line["lacks"]),
+        "last_failed": line["last_failed"] or "",
+    }
+
+
+def lines_by_id(token):
+    return {line["id"]: line for line in json.loads(expect(200, "GET", f"/eligibility?date={GRADING}", token=token))["students"]}
+
+
+def largest_grading(students, lines):
+    """Has 300 results, the full records first. Each reason is as long in JSON as one can be."""
+    def outcome(student):
+        can_pass = not student["promotions"] and student["started"] < GRADING and not is_suspended(student, GRADING)
+        return "passed" if can_pass and student["id"] % 3 else "failed"
+
+    named = [student for student in students if student["id"] in lines][:300]
+    return {"day": str(GRADING), "results": [{"student": s["id"], "outcome": outcome(s), "reason": "🥋" * 200} for s in named]}
+
+
+def check_grading(students, token):
+    before = lines_by_id(token)
+    sent = largest_grading(students, before)
+    path = f"/gradings/{json.loads(expect(201, 'POST', '/gradings', sent, token))['id']}"
+    results = json.loads(expect(200, "GET", path, token=token))["results"]
+    for given, result in zip(sent["results"], results, strict=True):
+        line, passed = before[given["student"]], given["outcome"] == "passed"
+        assert result == {
+            **line, "rule": RULES.get(line["level"], [None])[0], "outcome": given["outcome"], "reason": given["reason"],
+            "new_level": 20 if passed else None, "new_rank": "Yellow" if passed else None,
+        }, result
+
+    sheet = expect(200, "GET", path + "/results.csv", token=token)
     assert list(csv.DictReader(io.StringIO(sheet))) == [
-        {
-            **{field: str(line[field]) for field in ("id", "name", "rank", "status", "since")},
-            **{figure: str(value) for figure, value in line["figures"].items()},
-            "suspended": "yes" if line["suspended"] else "no",
-            "lacks": "; ".join(line["lacks"]),
-            "last_failed": line["last_failed"] or "",
-        }
-        for line in lines
+        {**as_row(result), **{field: result[field] or "" for field in ("rule", "outcome", "new_rank", "reason")}}
+        for result in results
     ]
+
+    passed = {result["id"] for result in results if result["outcome"] == "passed"}
+    [listed] = json.loads(expect(200, "GET", "/gradings", token=token))["items"]
+    assert (listed["passed"], listed["failed"]) == (len(passed), len(results) - len(passed)), listed
+    after = lines_by_id(token)
+    assert {id for id in after if after[id]["level"] != before[id]["level"]} == passed
+    just_promoted = {s["id"] for s in students if GRADING in dict(s["promotions"])}
+    failed = {result["id"] for result in results} - passed
+    assert {id for id in after if after[id]["last_failed"]} == failed - just_promoted
+
+    expect(204, "DELETE", path, token=token)
+    assert lines_by_id(token) == before
+
+
+def check_racing_gradings(students, token):
+    """Copies of a grading, in different orders, race each other and the classes that are being recorded."""
+    ordinary = [student for student in students[FULL_RECORDS:] if student["started"] <= GRADING][:300]
+    results = largest_grading(ordinary, {student["id"] for student in ordinary})["results"]
+    copies = [{"day": str(GRADING), "results": random.Random(seed).sample(results, len(results))} for seed in range(4)]
+    with ThreadPoolExecutor(8) as pool:
+        gradings = [pool.submit(call, "POST", "/gradings", sent, token) for sent in copies]
+        roll = [pool.submit(call, "POST", f"/students/{s['id']}/classes", {"day": str(GRADING), "starts_at": "07:00"}, token)
+                for s in ordinary]
+        replies = sorted(grading.result() for grading in gradings)
+        assert [status for status, _ in replies] == [201, 409, 409, 409], replies
+        assert all(text.count("already_graded") == len(results) for _, text in replies[1:])
+        assert {taken.result()[0] for taken in roll} == {201}
+
+        path = f"/gradings/{json.loads(replies[0][1])['id']}"
+        assert sorted(pool.map(lambda _: call("DELETE", path, token=token)[0], range(3))) == [204, 404, 404]
 
 
 def check_long_rule(token):
@@ -192,6 +257,8 @@ def main():
         students = [make_student(rng, number) for number in range(1, STUDENTS + 1)]
         import_students(students)
         check_list(students, token)
+        check_grading(students, token)
+        check_racing_gradings(students, token)
         check_long_rule(token)
         check_full_record(students[0], token)
     finally:
