@@ -85,11 +85,12 @@ proof fn same_classes(whole: Record, loaded: Record, day: Day) {
 }
 
 proof fn same_failure(whole: Record, loaded: Record, day: Day) {
-  require loaded.results == whole.results
-  require loaded.last_promotion(day) == whole.last_promotion(day)
+  require loaded.results == whole.results and loaded.promotions == whole.promotions
   claim last_failure(loaded, day) == last_failure(whole, day)
 
-  permutation_of_equal_maps(loaded.results, whole.results)
+  prove every _, given in whole.results {
+    is_failure_in_grade(loaded, given, day) == is_failure_in_grade(whole, given, day)
+  }
 }
 
 proof fn same_count(whole: [Class], loaded: [Class], since: Int, first: Int, last: Int) {

@@ -58,6 +58,9 @@ pub fn Record.is_valid(self) -> Bool {
     and @promotions.all((_, promotion) => not @is_suspended_on(promotion.day))
     and @promotions.all((id, a) => @promotions.all((other, b) => id == other or a.agrees_with(b)))
     and @results.all((_, given) => @has_promotion_for(given))
+    and @results.all((id, a) => {
+      a.new_level is none or @results.all((other, b) => id == other or a.day != b.day)
+    })
 }
 
 fn Record.has_promotion_for(self, given: Result) -> Bool {

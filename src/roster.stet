@@ -142,7 +142,7 @@ pub fn update(edit tx: Tx, id: Int, change: pure fn(edit Record) fails Refusal) 
     unloaded(),
     declare_tables,
     Record.is_valid,
-    record => keep_rules(edit record, none, change),
+    record => keep_rules(edit record, same => keep_results(edit same, change)),
   ) catch Refusal(refusal) {
     fail error.new(refusal.status, "{refusal.message}", code: "{refusal}")
   }
@@ -152,12 +152,7 @@ pub fn update(edit tx: Tx, id: Int, change: pure fn(edit Record) fails Refusal) 
 
 // Makes a change to each of these students' records, for a grading that's being recorded or undone.
 // The records have no classes, since a result doesn't depend on them, and there may be millions.
-fn update_each(
-  edit tx: Tx,
-  ids: [Int],
-  undone: Int?,
-  change: pure fn(edit Record, Int) fails Refusal,
-) {
+fn update_each(edit tx: Tx, ids: [Int], change: pure fn(edit Record, Int) fails Refusal) {
   _ = db_group.update_each(
     edit tx,
     ids,
@@ -165,7 +160,7 @@ fn update_each(
     (record, groups, id) => {
       groups.add(db_group.key(["{id}"]), edit record, declare_all_but_classes, Record.is_valid)
     },
-    (record, id) => keep_rules(edit record, undone, same => change(edit same, id)),
+    (record, id) => keep_rules(edit record, same => change(edit same, id)),
   ) catch Refusal(refusal) {
     fail error.other("a change that was checked was then refused as {refusal}")
   }
@@ -173,18 +168,19 @@ fn update_each(
 
 // Saves each student's result, by their id. The caller has checked that they all fit.
 pub fn add_results(edit tx: Tx, grading: Int, results: Map<Int, Result>) {
-  update_each(edit tx, results.keys(), none, (record, id) => record.grade(grading, results[id]))
+  update_each(edit tx, results.keys(), (record, id) => {
+    keep_results(edit record, same => same.grade(grading, results[id]))
+  })
 }
 
 // Removes all of a grading's results, and the promotions that they made.
 pub fn remove_results(edit tx: Tx, grading: Int) {
   ids = tx.all<Int>("select student_id from {Results.rows()} where grading_id = {grading}")
-  update_each(edit tx, ids, grading, (record, _) => record.undo_grading(grading))
+  update_each(edit tx, ids, (record, _) => record.undo_grading(grading))
 }
 
-// This is proved for each change that the program makes, including any that's added later. `undone`
-// is the grading that's being undone, if any.
-fn keep_rules(edit record: Record, undone: Int?, change: pure fn(edit Record) fails Refusal) {
+// This is proved for each change that the program makes, including any that's added later.
+fn keep_rules(edit record: Record, change: pure fn(edit Record) fails Refusal) {
   claim if succeeds and (old record).is_valid() { record.is_valid() }
 
   // No promotion is dated inside a suspension, whichever was recorded first.
@@ -223,11 +219,13 @@ fn keep_rules(edit record: Record, undone: Int?, change: pure fn(edit Record) fa
     }
   }
 
-  // A result stays as it is until its grading is undone.
+  change(edit record)
+}
+
+// Every change goes through this too, except undoing a grading, which has claims of its own.
+fn keep_results(edit record: Record, change: pure fn(edit Record) fails Refusal) {
   claim if succeeds {
-    every grading, saved in old record.results {
-      undone == some(grading) or record.results.get(grading) == some(saved)
-    }
+    every grading, saved in old record.results { record.results.get(grading) == some(saved) }
   }
 
   change(edit record)

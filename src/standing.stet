@@ -81,18 +81,7 @@ pub fn standing_on(record: Record, day: Day) -> Standing? {
   }
 
   // `last_failed` is the latest failure among the days whose classes count.
-  claim if result is some(found) {
-    if found.last_failed is some(last) {
-      (any _, given in record.results {
-        given.day == last and is_failure_in_grade(record, given, day)
-      })
-        and every _, given in record.results {
-          if is_failure_in_grade(record, given, day) { given.day.day_number() <= last.day_number() }
-        }
-    } else {
-      every _, given in record.results { not is_failure_in_grade(record, given, day) }
-    }
-  }
+  claim if result is some(found) { is_last_failure(record, day, found.last_failed) }
 
   // A promotion starts the new rank from nothing.
   claim if result is some(found) and is_promoted_between(record, day, day) {
@@ -129,12 +118,16 @@ fn classes_in_grade(record: Record, day: Day) -> Int {
 }
 
 fn last_failure(record: Record, day: Day) -> Day? {
+  claim is_last_failure(record, day, result)
+
   first = first_counted(record, day)
   latest = try record.results.values()
     .filter(
       given => given.new_level is none and first <= given.day.day_number() <= day.day_number()
     )
     .max_by(given => given.day.day_number())
+  prove any _, given in record.results { given == latest }
+  prove is_failure_in_grade(record, latest, day)
   latest.day
 }
 
@@ -204,6 +197,17 @@ spec fn is_promoted_between(record: Record, first: Day, last: Day) -> Bool {
   any _, promotion in record.promotions {
     first.day_number() <= promotion.day.day_number() <= last.day_number()
   }
+}
+
+spec fn is_last_failure(record: Record, day: Day, found: Day?) -> Bool {
+  last = found
+    else return every _, given in record.results { not is_failure_in_grade(record, given, day) }
+  (any _, given in record.results {
+    given.day == last and is_failure_in_grade(record, given, day)
+  })
+    and every _, given in record.results {
+      if is_failure_in_grade(record, given, day) { given.day.day_number() <= last.day_number() }
+    }
 }
 
 spec fn is_failure_in_grade(record: Record, given: Result, day: Day) -> Bool {
