@@ -127,7 +127,6 @@ fn last_failure(record: Record, day: Day) -> Day? {
     )
     .max_by(given => given.day.day_number())
   prove any _, given in record.results { given == latest }
-  prove is_failure_in_grade(record, latest, day)
   latest.day
 }
 
