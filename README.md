@@ -3,7 +3,8 @@
 An HTTP service on Postgres that tells a martial arts school who is ready for promotion. The head
 instructor saves a rule for each rank, and instructors record attendance and suspensions. For any
 grading date, it lists who is eligible, who is close and what each student lacks, as JSON or as a
-sheet for the panel.
+sheet for the panel. The head instructor then records the grading's results, and what the panel saw
+is kept with them.
 
 ## Running it
 
@@ -57,6 +58,38 @@ close if `close_classes` more classes (5 by default) and `close_days` more days 
 what they lack. Those days begin with the grading date. They all add to age, but only those that no
 recorded suspension covers add to time in grade.
 
+A line's `last_failed` is the day of the student's latest failure among the days whose classes count,
+or null. It doesn't affect their status, and rules can't use it.
+
+## Gradings
+
+```sh
+call PUT /ranks/20 '{"name": "Yellow"}'
+call POST /gradings '{"day": "2026-07-01", "results": [{"student": 1, "outcome": "passed", "reason": "Trained at another club"}]}'
+call GET /gradings/1/results.csv
+```
+
+A grading has 1 to 300 results, each `passed` or `failed`, and any of them may have a `reason` of up to
+200 characters. A pass promotes the student on that day, to its `level` or else to the next rank up.
+Each student is judged as that day's list showed them, with the default margins.
+
+If any result is refused, nothing is saved. The reply is 409 `results_refused`, and its list `refused`
+has the `student` and `code` of each, in the order sent. The code is the first of these that applies:
+
+| Code | When |
+|-|-|
+| `no_such_student` | |
+| `already_graded` | They have a result on that day, in another grading or earlier in this one. |
+| `before_start` | |
+| `no_such_rank` | A pass's level doesn't exist, or it has none and no rank is higher. |
+| `suspended`, `out_of_order` | A single promotion would be refused so. |
+| `needs_reason` | A pass has no reason, and the student isn't `eligible`. |
+
+A saved result has the student's line of the list as they were judged, and `rule`, `outcome`,
+`new_level`, `new_rank` and `reason`. No later change alters it. Undoing a grading removes its results
+and the promotions that it made, and removing one of those by itself gets 409 `from_grading`. Removing a
+student removes their results, and the grading stays.
+
 ## Routes
 
 All but `/login` and `/healthz` need a bearer token. Only the head instructor may call those in bold.
@@ -70,17 +103,21 @@ All but `/login` and `/healthz` need a bearer token. Only the head instructor ma
 | `GET /ranks`, **`PUT`, `DELETE /ranks/:level`** | `name`. A higher level is a higher rank. |
 | **`PUT`, `DELETE /ranks/:level/rule`** | `rule` |
 | `GET /students` | `limit`, and the last page's `next` as `after` |
-| `GET /students/:id` | The reply has their classes, suspensions and promotions. |
+| `GET /students/:id` | The reply has their classes, suspensions, promotions and results. |
 | **`POST /students`, `PUT`, `DELETE /students/:id`** | `name`, `born_on`, `started_on`, `first_level` |
 | `POST /students/:id/classes`, `DELETE …/classes/:id` | `day`, `starts_at` |
 | `POST /students/:id/suspensions`, `PUT`, `DELETE …/suspensions/:id` | `first_day`, and `last_day` if it has an end |
 | **`POST /students/:id/promotions`, `DELETE …/promotions/:id`** | `day`, `level` |
 | `GET /eligibility`, `GET /eligibility.csv` | `date`, and optionally `close_classes` and `close_days` |
+| **`POST /gradings`** | `day`, and `results`, each with `student`, `outcome`, and optionally `level` and `reason` |
+| `GET /gradings` | `limit` and `after`. The latest day is first, and each has its counts `passed` and `failed`. |
+| `GET /gradings/:id`, `GET …/results.csv`, **`DELETE /gradings/:id`** | |
 
 A class that starts less than 30 minutes before or after another of that student's on the same day
 gets 409 `already_recorded`. Exactly 30 minutes apart is two classes.
 
-It's safe to send a change to a rank or a student again with the same `idempotency-key` header.
+It's safe to send a change to a rank, a student or a grading again with the same `idempotency-key`
+header.
 NOTES.md has the smaller rules, and the choices that were made where SPEC.md is silent.
 
 ## What's proved, and what's tested
@@ -96,10 +133,11 @@ A student's figures, for any record and date:
   fill. While they keep their rank, neither ever falls, and both stand still during a suspension.
 - The class count is the classes after the last promotion, up to the grading date. On the day of a
   promotion, it and the days and months in grade are all 0.
+- `last_failed` is the latest failure after the last promotion, up to the grading date, if there is one.
 - Age is the number of birthdays that they've had, for any date since they were born.
 - To be quick, the list loads only the classes from the start of a student's rank up to the date. For
-  a record that keeps the rules below, that gives the same figures as the whole record, in any order,
-  with or without the margin. That the SQL loads just those rows is only tested.
+  a record that keeps the rules below, that gives the same figures and last failure as the whole
+  record, in any order, with or without the margin. That the SQL loads just those rows is only tested.
 
 Rules, once the `filters` library has read their text, which is only tested:
 
@@ -120,14 +158,30 @@ Rules, once the `filters` library has read their text, which is only tested:
 - Judging a student never panics, unless it runs out of stack. That the deepest rule which is accepted
   doesn't is only tested.
 
+A grading's result, given its student's record and the school's ranks and rules:
+
+- It's accepted exactly when none of the codes from `already_graded` on applies, and otherwise gets the
+  first that does. The record won't refuse one that's accepted.
+- Nobody passes without a reason unless the rule of the rank that they held is true of their figures
+  that day. A pass goes to the level that was named, or else to the next rank up.
+- What's kept is the line that the list's code gives with the default margins, the text of that rank's
+  rule, the new rank's name, and the outcome and reason that were sent.
+- Only tested: filling in the line from the proved figures and status, finding the student, noticing
+  one who is named twice, and saving and showing what's kept.
+
 Changes to a record, as it's held in memory:
 
 - No change, including any that's added later, leaves a promotion inside a suspension, two classes with
   the same day and start time, ranks out of order, or anything dated before the student's start.
   Nor does any put a class less than 30 minutes from another on that day.
-- A class, a suspension, a promotion or a correction is accepted exactly when it keeps those rules and
-  the record has room. It's then in the record, and nothing else has changed. An amendment or a removal
-  needs its row to be there, and changes only that row.
+- No change leaves a pass without its promotion, or with a second promotion or result on its day. None
+  alters or removes a result, except undoing its grading. That removes just that result, and for a pass,
+  its promotion.
+- A class, a suspension, a promotion, a result or a correction is accepted exactly when it keeps those
+  rules, the record has room, and a result is the only one of its day and its grading. It's then in the
+  record, with its promotion if it's a pass, and nothing else has changed. An amendment or a removal
+  needs its row to be there, and changes only that row. A promotion can be removed exactly when no
+  grading made it.
 - Only tested: which reason a refusal gives, the routes' own checks (a date in the future, a rank that
   doesn't exist, a start before birth), that each route makes the right change, and saving it.
 
@@ -141,15 +195,21 @@ The proofs assume the claims of Stet's libraries, and that the libraries' other 
 
 ### Checked as it runs
 
-After each change to a record, the server checks that it keeps the rules on promotions and the
+After each change to a record, the server checks that it keeps the rules on promotions, passes and the
 student's start, and that it reads back from the database as it was saved. The database refuses an
 exact repeat of a class, two promotions on one day, a start before birth, and a rank that doesn't exist.
 
+It also refuses two results on one day, a pass without its promotion, a start that's moved past a result,
+a line that passes someone who wasn't eligible and has no reason, and any edit to what a panel saw. So a
+build from before gradings can't break those rules while it's still serving.
+
 ### Only tested
 
-- src/model.tests makes random changes through the routes, and compares the saved records, the list
-  and the sheet with a plain day-by-day model. That the sheet says the same as the list isn't proved,
-  and nor is the list's order, or that it has every student.
+- src/model.tests makes random changes and gradings through the routes, and compares the refusals, the
+  saved records and results, the list and the sheet with a plain day-by-day model. That the sheet says
+  the same as the list isn't proved, and nor is the list's order, or that it has every student.
+- A grading is saved or undone in one transaction. src/gradings.tests races that with copies of itself,
+  and with changes that clash with it.
 - src/lacks.tests reads the words for what a student lacks back as a rule, and checks that they ask
   for the same. It also checks that the options which are left out don't change who is close.
 - src/instructors.tests checks that there's just one head instructor, and the right one, after random
@@ -158,3 +218,5 @@ exact repeat of a class, two promotions on one day, a start before birth, and a 
   route as a stranger and as an instructor.
 - test/large_school.py compares the built server's list and sheet for 2,000 students with a day-by-day
   count, and needs `psql`. slow/huge_school.sh does so for 20,000, whose list takes 2 to 4 seconds.
+  It also records, races and undoes the largest grading. slow/full_grading.sh does so with 300 full
+  records, which take about 8 seconds to grade and 2 to undo.
