@@ -211,6 +211,7 @@ pub fn Record.remove_promotion(edit self, id: Int) {
       and every _, given in old @results { not is_pass_on(given, promotion.day) })
   claim differs_only_at(old @promotions, @promotions, id)
     and if succeeds { not @promotions.has(id) }
+  claim if fails { identical(self, old self) }
   claim identical(self, Record { ..old self, promotions: @promotions })
 
   promotion = @promotions.get(id) else fail Refusal.not_found
