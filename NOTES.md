@@ -2,7 +2,14 @@
 
 ## Open questions about the spec
 
-None.
+- The ticket for merging doesn't say what happens where moving everything would break rule 4 or 5. Are
+  these the right answers?
+  - A duplicate's suspension covers one of the student's promotions. Shortening it would lose a
+    suspended day, so the merge gets 409 `suspended`.
+  - Both records have the same class, less than 30 minutes apart. It's kept once, as the student's
+    own entry, and the merge goes ahead.
+  - The duplicate has two classes where the student has one, such as 17:45 and 18:15 against 18:00.
+    Keeping only the student's would lose a class, so the merge gets 409 `unclear_classes`.
 
 ## Rules that must always hold
 
@@ -16,7 +23,7 @@ None.
    when both are sent at once.
 6. The panel's sheet says the same as the list.
 7. Only instructors see or record anything, and only the head instructor saves rules, promotes
-   students, records or undoes gradings and manages accounts.
+   or merges students, records or undoes gradings and manages accounts.
 8. Once the server has started, exactly one account has the head instructor's rights.
 9. A suspended day never brings a student closer in time in grade.
 10. No way to pass that's still open to a student is left out of what they're told.
@@ -24,6 +31,9 @@ None.
     all, whatever is sent at the same time.
 12. No grading passes a student who wasn't eligible, unless it gives a reason.
 13. A saved result never changes until its grading or its student is removed.
+14. A merge loses no class that the student attended, and no day on which they were suspended.
+15. A merge happens whole or not at all, whatever is sent at the same time. One that's refused changes
+    neither record.
 
 ## Other rules
 
@@ -44,7 +54,9 @@ None.
 - A class or a failure on the day of a promotion belongs to the rank before. One on the day that the
   student started, or on the grading date, counts.
 - Classes that an earlier version saved less than 30 minutes apart stay, each counts, and they block no
-  other change to the record.
+  other change to the record. But a merge moves only the first of a duplicate's, by rule 5.
+- A merge moves every suspension, even one that the student already has, and each counts toward the
+  limit. A class that's in both records counts toward it once.
 - A month or a year is whole once its day of the month is reached. So six months from August 31 are
   up on March 1, as is the birthday of someone born on February 29 in a common year.
 - The margins for being close are 5 classes and 30 days, unless others are asked for. A student is
