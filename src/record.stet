@@ -48,6 +48,8 @@ pub table Refusal  | status: u16 | message: Literal {
   record_full      | 409         | "The student's record has no room for more of those."
   already_graded   | 409         | "The student already has a result on that day."
   from_grading     | 409         | "A grading made that promotion, so undo the grading to remove it."
+  has_history      | 409         | "The duplicate has a promotion or a grading result, so keep that record."
+  unclear_classes  | 409         | "The records disagree on how many classes the student took on one day."
 }
 
 // What's true of every saved record. The gap between classes isn't, since earlier versions had
@@ -270,6 +272,46 @@ pub fn Record.correct(edit self, student: Student) {
 
   @student = student
 }
+
+// Takes in the classes and suspensions of another record of the same student. A class that's in
+// both records is kept once, as this one has it.
+pub fn Record.merge(edit self, duplicate: Record) {
+  if not duplicate.promotions.is_empty() or not duplicate.results.is_empty() {
+    fail Refusal.has_history
+  }
+
+  if not duplicate.follows_start_of(@student) { fail Refusal.before_start }
+
+  (own, offered) = (@classes.values(), duplicate.classes.values())
+  missing = missing_classes(own, offered)
+  if own.size + missing.size > max_classes { fail Refusal.record_full }
+  if @suspensions.size + duplicate.suspensions.size > max_suspensions { fail Refusal.record_full }
+  if @promotions.any((_, promotion) => duplicate.is_suspended_on(promotion.day)) {
+    fail Refusal.suspended
+  }
+
+  // One entry can't stand for two classes, as 18:00 would for 17:45 and 18:15.
+  if count_distinct(own + missing) < count_distinct(own + offered) { fail Refusal.unclear_classes }
+
+  for class in missing { maps.add(edit @classes, class) }
+  for _, suspension in duplicate.suspensions { maps.add(edit @suspensions, suspension) }
+}
+
+// Returns the earliest entry in `offered` for each class that isn't in `own`.
+fn missing_classes(own: [Class], offered: [Class]) -> List<Class> {
+  var by_day = own.group_by(class => class.day), missing = List<Class>()
+  for class in offered.sorted_by(class => (class.day, class.starts_at.ms_since_midnight())) {
+    edit that_day = by_day.get_or_insert(class.day, [])
+    if that_day.any(other => other.clashes_with(class)) { continue }
+    that_day.push(class)
+    missing.push(class)
+  }
+
+  missing
+}
+
+// Returns the most classes that these entries show. Taking the earliest each time finds that many.
+fn count_distinct(entries: [Class]) -> Size { missing_classes([], entries).size }
 
 // The rest is for the claims. It calls none of the helpers above, so a slip in one is caught.
 
