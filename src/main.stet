@@ -24,6 +24,7 @@ import ./students
 claim never uses Db.write except [
   roster.add,
   roster.update,
+  roster.merge,
   roster.remove,
   gradings.save,
   gradings.undo_grading,

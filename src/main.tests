@@ -4,7 +4,7 @@ import server/access_test { Customer }
 import server/scenarios
 import server/test_db
 import ./school {
-  attend, details, enrolled, flunks, graded, hire, passes, promoted, put_rule, school_keys,
+  attend, details, enrolled, flunks, graded, hire, merged, passes, promoted, put_rule, school_keys,
   signed_in, span, suspended, with_server,
 }
 
@@ -31,6 +31,7 @@ fn set_up_instructor(name: Str) -> Customer {
   _ = attend(instructor, student, "2026-02-01")
   suspension = suspended(instructor, student, "2026-03-01").int_at("id")
   _ = instructor.put("{student}/suspensions/{suspension}", span("2026-03-01", "2026-03-10"))
+  _ = merged(head, student, enrolled(head, details(name)))
   _ = promoted(head, student, "2026-06-01", 20)
   grading = graded(head, "2026-06-20", [flunks(student)]).int_at("id")
   undone = graded(head, "2026-06-21", [passes(student, 30, "Ready")]).int_at("id")

@@ -144,10 +144,42 @@ pub fn update(edit tx: Tx, id: Int, change: pure fn(edit Record) fails Refusal) 
     Record.is_valid,
     record => keep_rules(edit record, same => keep_results(edit same, change)),
   ) catch Refusal(refusal) {
-    fail error.new(refusal.status, "{refusal.message}", code: "{refusal}")
+    fail as_error(refusal)
   }
 
   saved
+}
+
+data Pair { kept: Record, duplicate: Record }
+
+// Moves the duplicate's classes and suspensions to the student, and removes it. Both records are
+// locked at once, so that merges in opposite directions take turns and don't deadlock.
+pub fn merge(edit tx: Tx, id: Int, duplicate_id: Int) {
+  _ = db_group.update_several(
+    edit tx,
+    Pair { kept: unloaded(), duplicate: unloaded() },
+    (pair, groups) => {
+      groups.add(db_group.key(["{id}"]), edit pair.kept, declare_tables, Record.is_valid)
+      groups.add(
+        db_group.key(["{duplicate_id}"]),
+        edit pair.duplicate,
+        declare_tables,
+        Record.is_valid,
+      )
+    },
+    pair => keep_rules(
+      edit pair.kept,
+      kept => keep_results(edit kept, same => same.merge(pair.duplicate)),
+    ),
+  ) catch Refusal(refusal) {
+    fail as_error(refusal)
+  }
+
+  remove(edit tx, duplicate_id)
+}
+
+fn as_error(refusal: Refusal) -> error.Error {
+  error.new(refusal.status, "{refusal.message}", code: "{refusal}")
 }
 
 // Makes a change to each of these students' records, for a grading that's being recorded or undone.

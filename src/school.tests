@@ -94,6 +94,10 @@ pub fn id_of(student: Str) -> Int {
   student.trim_prefix("/students/").to_int() else panic("no id")
 }
 
+pub fn merged(client: TestClient, student: Str, duplicate: Str) -> Reply {
+  client.post("{student}/merge", json.object().put("duplicate", id_of(duplicate)).finish())
+}
+
 pub fn passes(student: Str, level: Int? = none, reason: Str? = none) -> Text {
   var sent = json.object().put("student", id_of(student)).put("outcome", "passed")
   if level is some(named) { sent = sent.put("level", named) }

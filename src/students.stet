@@ -19,6 +19,7 @@ pub fn add_routes(edit router: http.Router<Text>) {
   router.query("GET /students/:id", show_student)
   router.change("PUT /students/:id", correct_student)
   router.change("DELETE /students/:id", remove_student)
+  router.change("POST /students/:id/merge", merge_student)
   router.change("POST /students/:id/classes", add_class)
   router.change("DELETE /students/:id/classes/:class_id", remove_class)
   router.change("POST /students/:id/suspensions", suspend)
@@ -51,6 +52,13 @@ fn check_details(edit tx: Tx, student: Student) {
 }
 
 fn remove_student(_: Staff<Text>, edit tx: Tx, id: Int) { roster.remove(edit tx, id) }
+
+data SentMerge is Json { duplicate: Int }
+
+fn merge_student(_: Staff<Text>, edit tx: Tx, id: Int, sent: SentMerge) {
+  error.check(sent.duplicate != id, "A student can't be merged with themselves.")
+  roster.merge(edit tx, id, sent.duplicate)
+}
 
 data Item<T> { id: Int, value: Flat<T> }
 

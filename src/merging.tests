@@ -1,0 +1,168 @@
+// Scenes for merging a student who was enrolled twice.
+import csv
+import keys
+import tasks
+import server/scenarios { TestClient }
+import ./school {
+  attend, details, enrolled, flunks, graded, hire, id_of, is_refused, merged, open_school, promoted,
+  put_rule, rows_at, school_keys, suspended, with_server,
+}
+
+with scenarios
+with keys.Keys, KeyChecks = school_keys()
+
+fn with_school(scene: fn(TestClient)) {
+  with_server(() => {
+    head = open_school()
+    expect head.delete("/ranks/30").status() == 204
+    expect put_rule(head, 10, "classes >= 4 and months_in_grade >= 3").status() == 200
+    scene(head)
+  })
+}
+
+// Enrolls a student with a class on each of these days, and returns their path.
+fn student(
+  head: TestClient,
+  name: Str,
+  days: [Str],
+  started_on: Str = "2026-01-01",
+  born_on: Str = "2012-05-01",
+) -> Text {
+  path = enrolled(head, details(name, born_on, started_on))
+  for day in days { expect attend(head, path, day).status() == 201 }
+  path
+}
+
+fn class_days(head: TestClient, path: Str) -> List<Text> {
+  rows_at(head.get(path), "classes", ["day"])
+}
+
+fn suspensions(head: TestClient, path: Str) -> List<Text> {
+  rows_at(head.get(path), "suspensions", ["first_day", "last_day"])
+}
+
+fn listed(head: TestClient, day: Str, fields: [Str]) -> List<Text> {
+  rows_at(head.get("/eligibility?date={day}"), "students", fields)
+}
+
+// Expects the merge to get 409 with this code, and to leave both records as they were.
+fn expect_refusal(head: TestClient, kept: Str, duplicate: Str, code: Str) {
+  before = (head.get(kept).body, head.get(duplicate).body)
+  expect is_refused(merged(head, kept, duplicate), 409, code)
+  expect (head.get(kept).body, head.get(duplicate).body) == before
+}
+
+test "a student who was close on two lines is eligible on one" {
+  with_school(head => {
+    kim = student(head, "Kim", ["2026-01-05", "2026-02-09"])
+    twin = student(head, "Kimberly", ["2026-01-12", "2026-02-02"], "2026-01-10", "2012-01-05")
+    _ = suspended(head, twin, "2026-03-01", "2026-03-10")
+    expect listed(head, "2026-04-25", ["name", "status"]) == ["Kim|close", "Kimberly|close"]
+
+    expect merged(head, kim, twin).status() == 204 and head.get(twin).status() == 404
+    shown = head.get(kim)
+    expect ["name", "born_on", "started_on"].map(field => shown.text_at(field))
+      == ["Kim", "2012-05-01", "2026-01-01"]
+    expect shown.int_at("id") == id_of(kim) and shown.int_at("first_level") == 10
+    expect class_days(head, kim) == ["2026-01-05", "2026-01-12", "2026-02-02", "2026-02-09"]
+    expect suspensions(head, kim) == ["2026-03-01|2026-03-10"]
+
+    expect listed(head, "2026-04-25", [
+      "name", "status", "figures.classes", "figures.days_in_grade", "figures.months_in_grade",
+      "figures.age",
+    ]) == ["Kim|eligible|4|104|3|13"]
+    sheet = csv.rows(head.get("/eligibility.csv?date=2026-04-25").body, ',')[1..]
+    expect sheet.map(cells => cells[1..10].join("|"))
+      == ["Kim|White|eligible|no|2026-01-01|4|104|3|13"]
+  })
+}
+
+test "what's moved counts at the rank that the student held on its day" {
+  with_school(head => {
+    (lee, twin) = (student(head, "Lee", []), student(head, "Lee", ["2026-02-20", "2026-03-05"]))
+    _ = (promoted(head, lee, "2026-03-01", 20), suspended(head, twin, "2026-04-20"))
+    expect merged(head, lee, twin).status() == 204
+    expect suspensions(head, lee) == ["2026-04-20|null"]
+    expect listed(head, "2026-04-25", [
+      "rank", "since", "suspended", "figures.classes", "figures.days_in_grade",
+    ]) == ["Yellow|2026-03-01|true|1|50"]
+    expect listed(head, "2026-02-28", ["rank", "figures.classes"]) == ["White|1"]
+  })
+}
+
+test "nothing is moved to before the student's start" {
+  with_school(head => {
+    max = student(head, "Max", [], started_on: "2026-03-01")
+    twin = student(head, "Max", ["2026-02-02", "2026-03-09"])
+    expect_refusal(head, max, twin, "before_start")
+    expect head.put(max, details("Max", "2012-05-01", "2026-02-02")).status() == 204
+    expect merged(head, max, twin).status() == 204
+    expect class_days(head, max) == ["2026-02-02", "2026-03-09"]
+  })
+}
+
+test "a record with a promotion or a result can be kept, but can't be the duplicate" {
+  with_school(head => {
+    (ada, twin) = (student(head, "Ada", []), student(head, "Ada", ["2026-02-02"]))
+    lee = student(head, "Lee", [])
+    _ = promoted(head, lee, "2026-03-01", 20)
+    grading = "/gradings/{graded(head, "2026-04-25", [flunks(ada)]).int_at("id")}"
+    seen = head.get(grading).body
+    for duplicate in [ada, lee] { expect_refusal(head, twin, duplicate, "has_history") }
+
+    expect merged(head, ada, twin).status() == 204
+    expect listed(head, "2026-04-26", ["name", "figures.classes", "last_failed"])
+      == ["Ada|1|2026-04-25", "Lee|0|null"]
+    expect head.get(grading).body == seen
+  })
+}
+
+test "a merge needs two records and the head instructor, and is safe to repeat with a key" {
+  with_school(head => {
+    kim = student(head, "Kim", ["2026-01-05", "2026-01-12", "2026-02-02", "2026-02-09"])
+    nobody = "/students/999999"
+    expect merged(head, kim, kim).status() == 400 and merged(head, nobody, nobody).status() == 400
+    expect merged(head, nobody, kim).status() == 404 and merged(head, kim, nobody).status() == 404
+
+    twin = student(head, "Kim", ["2026-05-04"])
+    expect merged(hire(head, "ana"), kim, twin).status() == 403
+    keyed = head.with_header("idempotency-key", "k")
+    expect merged(keyed, kim, twin).status() == 204 and merged(keyed, kim, twin).status() == 204
+    expect merged(head, kim, twin).status() == 404
+    expect class_days(head, kim).size == 5
+  })
+}
+
+test "of two merges in opposite directions at once, one is saved" {
+  with_school(head => {
+    neds = [student(head, "Ned", ["2026-01-05"]), student(head, "Ned", ["2026-01-12"])]
+    statuses =
+      simulate(only: [], () => tasks.map_index(2, i => merged(head, neds[i], neds[1 - i]).status()))
+    expect statuses.sorted() == [204, 404]
+    left = if statuses[0] == 204 { 0 } else { 1 }
+    expect class_days(head, neds[left]) == ["2026-01-05", "2026-01-12"]
+    expect head.get(neds[1 - left]).status() == 404
+  })
+}
+
+test "a merge never counts a class twice, or loses one" {
+  with_school(head => {
+    (kim, twin) = (student(head, "Kim", ["2026-01-05"]), student(head, "Kim", ["2026-01-12"]))
+    _ = attend(head, twin, "2026-01-05", "18:15")
+    early = attend(head, twin, "2026-01-05", "17:45").int_at("id")
+    expect_refusal(head, kim, twin, "unclear_classes")
+
+    expect head.delete("{twin}/classes/{early}").status() == 204
+    expect merged(head, kim, twin).status() == 204
+    expect rows_at(head.get(kim), "classes", ["day", "starts_at"])
+      == ["2026-01-05|18:00:00", "2026-01-12|18:00:00"]
+  })
+}
+
+test "a merge never puts a promotion inside a suspension" {
+  with_school(head => {
+    (lee, twin) = (student(head, "Lee", []), student(head, "Lee", ["2026-01-05"]))
+    _ = (promoted(head, lee, "2026-03-01", 20), suspended(head, twin, "2026-02-20", "2026-03-01"))
+    expect_refusal(head, lee, twin, "suspended")
+  })
+}
