@@ -2,7 +2,7 @@
 import csv
 import keys
 import tasks
-import server/scenarios { TestClient }
+import server/scenarios { Reply, TestClient }
 import ./school {
   attend, details, enrolled, flunks, graded, hire, id_of, is_refused, merged, open_school, promoted,
   put_rule, rows_at, school_keys, suspended, with_server,
@@ -164,5 +164,94 @@ test "a merge never puts a promotion inside a suspension" {
     (lee, twin) = (student(head, "Lee", []), student(head, "Lee", ["2026-01-05"]))
     _ = (promoted(head, lee, "2026-03-01", 20), suspended(head, twin, "2026-02-20", "2026-03-01"))
     expect_refusal(head, lee, twin, "suspended")
+  })
+}
+
+// Each is sent for the duplicate, unless it names the student.
+type Rival =
+  | attend
+  | suspend
+  | promote
+  | grade
+  | remove
+  | merge_elsewhere
+  | student_attends
+  | promote_student
+  | remove_student
+
+// Kim has three records, and only the second has a suspension.
+fn three_records(head: TestClient) -> List<Text> {
+  paths = ["2026-01-05", "2026-01-12", "2026-01-19"].map(day => student(head, "Kim", [day]))
+  _ = suspended(head, paths[1], "2026-03-01", "2026-03-10")
+  paths
+}
+
+fn send(head: TestClient, paths: [Text], rival: Rival) -> Reply {
+  [kim, twin, third] = paths else panic("three records")
+  match rival {
+    :attend => attend(head, twin, "2026-02-02")
+    :suspend => suspended(head, twin, "2026-04-01")
+    :promote => promoted(head, twin, "2026-04-01", 20)
+    :grade => graded(head, "2026-04-01", [flunks(twin)])
+    :remove => head.delete(twin)
+    :merge_elsewhere => merged(head, third, twin)
+    :student_attends => attend(head, kim, "2026-01-12", "18:10")
+    :promote_student => promoted(head, kim, "2026-03-05", 20)
+    :remove_student => head.delete(kim)
+  }
+}
+
+// Returns how many classes, suspensions, promotions and results the record has.
+fn sizes(head: TestClient, path: Str) -> Text {
+  shown = head.get(path)
+  if shown.status() == 404 { return "gone" }
+  ["classes", "suspensions", "promotions", "results"]
+    .map(part => "{shown.int_at("{part}.size")}")
+    .join("")
+}
+
+// The merge's status, the rival's, and then each record's sizes.
+// The merge's status, the rival's, and then the `sizes` of each of the three records.
+table outcome(rival: Rival, is_merge_first: Bool) -> Str {
+  :attend          | true  => "204 404 2100 gone 1000"
+  :attend          | false => "204 201 3100 gone 1000"
+  :suspend         | true  => "204 404 2100 gone 1000"
+  :suspend         | false => "204 201 2200 gone 1000"
+  :promote         | true  => "204 404 2100 gone 1000"
+  :promote         | false => "409 201 1000 1110 1000"
+  :grade           | true  => "204 409 2100 gone 1000"
+  :grade           | false => "409 201 1000 1101 1000"
+  :remove          | true  => "204 404 2100 gone 1000"
+  :remove          | false => "404 204 1000 gone 1000"
+  :merge_elsewhere | true  => "204 404 2100 gone 1000"
+  :merge_elsewhere | false => "404 204 1000 gone 2100"
+  :student_attends | true  => "204 409 2100 gone 1000"
+  :student_attends | false => "204 201 2100 gone 1000"
+  :promote_student | true  => "204 409 2100 gone 1000"
+  :promote_student | false => "409 201 1010 1100 1000"
+  :remove_student  | true  => "204 204 gone gone 1000"
+  :remove_student  | false => "404 204 gone 1100 1000"
+}
+
+test "a merge that races another change ends as if one of them had come first" {
+  set_time_limit(3m)
+  rival = each(Rival.all)
+  with_school(head => {
+    paths = three_records(head)
+    statuses = simulate(only: [], () => tasks.map_index(2, i => {
+      "{(if i == 0 { merged(head, paths[0], paths[1]) } else { send(head, paths, rival) }).status()}"
+    }))
+
+    ended = (statuses + paths.map(path => sizes(head, path))).join(" ")
+    expect ended == outcome(rival, true) or ended == outcome(rival, false)
+  })
+}
+
+test "a merge whose reply is lost is whole, and a retry with its key gets 204" {
+  with_school(head => {
+    (paths, keyed) = (three_records(head), head.with_header("idempotency-key", "k"))
+    _ = simulate(only: [:lost_reply], () => merged(keyed, paths[0], paths[1]))
+    expect merged(keyed, paths[0], paths[1]).status() == 204
+    expect paths.map(path => sizes(head, path)) == ["2100", "gone", "1000"]
   })
 }
