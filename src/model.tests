@@ -7,8 +7,8 @@ import random
 import time { Date }
 import server/scenarios { Reply, TestClient, kill, start }
 import ./school {
-  attend, details, enrolled, flunks, graded, id_of, open_school, passes, promoted, put_rule,
-  rows_at, school_keys, span, suspended, with_server,
+  attend, details, enrolled, flunks, graded, id_of, is_refused, merged, open_school, passes,
+  promoted, put_rule, rows_at, school_keys, span, suspended, with_server,
 }
 
 with scenarios
@@ -130,6 +130,74 @@ fn Pupil.change(edit self, head: TestClient, edit rng: random.Rng) -> Reply? {
     12 => head.delete("{@path}/suspensions/{(try @suspensions.pop()).id}")
     else => head.delete("{@path}/promotions/{(try @promotions.pop()).id}")
   }
+}
+
+// Keeps a random change if it makes sense, and expects the server to do the same.
+fn Pupil.try_change(edit self, head: TestClient, edit rng: random.Rng) {
+  var changed = copy self
+  reply = changed.change(head, edit rng) else return
+  if changed.makes_sense() {
+    expect reply.status() is 201 | 204
+    self = changed
+  } else {
+    expect reply.status() == 409
+  }
+}
+
+// Moves the twin's rows into the model with no ids, or returns the code that it's refused with.
+fn Pupil.absorb(edit self, twin: Pupil) -> Text? {
+  if not twin.promotions.is_empty() or not twin.results.is_empty() { return "has_history" }
+  begun = twin.classes.map(class => class.day) + twin.suspensions.map(barred => barred.first)
+  if begun.any(day => day < @started) { return "before_start" }
+  @suspensions += twin.suspensions.map(barred => Barred { ..copy barred, id: 0 })
+  if not @makes_sense() { return "suspended" }
+
+  // Each of the twin's classes is new, or has an entry of the pupil's all to itself.
+  own = copy @classes
+  var unmatched = own.sorted_by(class => class.minute)
+  for class in twin.classes.sorted_by(class => class.minute) {
+    if own.any(other => other.is_near(class)) {
+      _ = unmatched.remove(
+        unmatched.find_where(other => other.is_near(class)) else return "unclear_classes"
+      )
+    } else {
+      @classes.push(Attended { ..copy class, id: 0 })
+    }
+  }
+
+  none
+}
+
+// Enrolls the pupil again, makes random changes to that record, and merges it or else removes it.
+fn Pupil.merge_a_twin(edit self, head: TestClient, edit rng: random.Rng) {
+  path = enrolled(head, details("Twin", started_on: days[0]))
+  var twin = Pupil { path, name: "Twin", started: days[0] }, after = copy self
+  for _ in 0..rng.below(6) { twin.try_change(head, edit rng) }
+  reply = merged(head, @path, twin.path)
+  if after.absorb(twin) is some(code) {
+    expect is_refused(reply, 409, code)
+    check_record(head, twin)
+    expect head.delete(twin.path).status() == 204
+    return
+  }
+
+  expect reply.status() == 204 and head.get(twin.path).status() == 404
+  shown = head.get(@path)
+  entries = rows_at(shown, "classes", ["day", "starts_at"])
+  for edit class in after.classes[@classes.size..] {
+    at = entries.find("{class.day}|18:{class.minute.zero_pad(2)}:00") else panic("a class was lost")
+    class.id = shown.int_at("classes.{at}.id")
+  }
+
+  // Two suspensions may have the same dates, so each takes the last row that isn't taken.
+  var spans = rows_at(shown, "suspensions", ["first_day", "last_day"])
+  for edit barred in after.suspensions[@suspensions.size..] {
+    at = spans.find_last_where(dates => dates == "{barred.first}|{barred.last else "null"}")
+      else panic("a suspension was lost")
+    (barred.id, spans[at]) = (shown.int_at("suspensions.{at}.id"), "")
+  }
+
+  self = after
 }
 
 // Adds a result to the model, or returns the code that it's refused with.
@@ -256,18 +324,11 @@ test "the records, the gradings, the list and the sheet agree with a plain model
       match rng.below(12) {
         0..=3 => grade(edit pupils, head, edit rng)
         4 => undo_grading(edit pupils, head, edit rng)
+        5 => pupils[rng.below(2)].merge_a_twin(head, edit rng)
         else => {}
       }
 
-      edit pupil = pupils[rng.below(2)]
-      var changed = copy pupil
-      reply = changed.change(head, edit rng) else continue
-      if changed.makes_sense() {
-        expect reply.status() is 201 | 204
-        pupil = changed
-      } else {
-        expect reply.status() == 409
-      }
+      pupils[rng.below(2)].try_change(head, edit rng)
     }
 
     kill()
