@@ -1,5 +1,5 @@
 #!/usr/bin/env python3
-"""Runs the built server on a large school, compares its list with a plain day-by-day count, and grades it."""
+"""Runs the built server on a large school, compares its list with a plain day-by-day count, grades it and merges records."""
 import csv, io, json, os, random, subprocess, time, urllib.error, urllib.request
 from concurrent.futures import ThreadPoolExecutor
 from datetime import date, timedelta
@@ -221,6 +221,50 @@ def check_racing_gradings(students, token):
         assert sorted(pool.map(lambda _: call("DELETE", path, token=token)[0], range(3))) == [204, 404, 404]
 
 
+def contents(id, token):
+    record = json.loads(call("GET", f"/students/{id}", token=token)[1])
+    return ([(row["day"], row["starts_at"]) for row in record["classes"]],
+            sorted((row["first_day"], row["last_day"]) for row in record["suspensions"]))
+
+
+def check_largest_merge(token):
+    """Fills an empty record from a full one, and then offers it all of those classes again."""
+    first = STUDENTS + 1
+    full = {**make_student(random.Random(2), 1), "id": first}
+    empty = {**full, "classes": [], "suspensions": []}
+    import_students([full, {**empty, "id": first + 1}, {**full, "id": first + 2, "suspensions": []},
+                     {**empty, "id": first + 3, "classes": [(full["started"], 23)]},
+                     {**empty, "id": first + 4, "suspensions": full["suspensions"][:1]}])
+    before, kept = contents(first, token), first + 1
+    assert [len(rows) for rows in before] == [MAX_CLASSES, MAX_SUSPENSIONS]
+    for duplicate in (first, first + 2):
+        expect(204, "POST", f"/students/{kept}/merge", {"duplicate": duplicate}, token)
+        expect(404, "GET", f"/students/{duplicate}", token=token)
+        assert contents(kept, token) == before
+    for duplicate in (first + 3, first + 4):
+        assert "record_full" in expect(409, "POST", f"/students/{kept}/merge", {"duplicate": duplicate}, token)
+        assert contents(kept, token) == before and sum(map(len, contents(duplicate, token))) == 1
+
+
+def check_racing_merges(token):
+    """Records are merged into each other while their classes are being recorded, and none is lost."""
+    ids = range(STUDENTS + 6, STUDENTS + 16)
+    started = GRADING - timedelta(365)
+    import_students([{"id": id, "born": started, "started": started, "classes": [], "suspensions": [], "promotions": []}
+                     for id in ids])
+    rng = random.Random(3)
+    classes = [(rng.choice(ids), "classes", {"day": str(started + timedelta(n)), "starts_at": "18:00"}) for n in range(300)]
+    merges = [(kept, "merge", {"duplicate": duplicate}) for kept in ids for duplicate in ids if kept != duplicate]
+    sent = classes[:50] + rng.sample(classes[50:] + merges, 250 + len(merges))
+    with ThreadPoolExecutor(8) as pool:
+        statuses = list(pool.map(lambda one: call("POST", f"/students/{one[0]}/{one[1]}", one[2], token)[0], sent))
+
+    assert set(statuses) == {201, 204, 404} and statuses.count(204) == len(ids) - 1, statuses
+    [left] = [id for id in ids if call("GET", f"/students/{id}", token=token)[0] == 200]
+    recorded = sorted(body["day"] for (_, _, body), status in zip(sent, statuses) if status == 201)
+    assert [day for day, _ in contents(left, token)[0]] == recorded
+
+
 def check_long_rule(token):
     """A rule that lists as many values as fit mustn't swell the list until it's lost."""
     values = ",".join(str(classes) for classes in range(400, 897))
@@ -261,6 +305,8 @@ def main():
         check_racing_gradings(students, token)
         check_long_rule(token)
         check_full_record(students[0], token)
+        check_largest_merge(token)
+        check_racing_merges(token)
     finally:
         server.terminate()
         server.wait()
