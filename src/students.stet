@@ -19,7 +19,6 @@ pub fn add_routes(edit router: http.Router<Text>) {
   router.query("GET /students/:id", show_student)
   router.change("PUT /students/:id", correct_student)
   router.change("DELETE /students/:id", remove_student)
-  router.change("POST /students/:id/merge", merge_student)
   router.change("POST /students/:id/classes", add_class)
   router.change("DELETE /students/:id/classes/:class_id", remove_class)
   router.change("POST /students/:id/suspensions", suspend)
@@ -27,6 +26,11 @@ pub fn add_routes(edit router: http.Router<Text>) {
   router.change("DELETE /students/:id/suspensions/:suspension_id", remove_suspension)
   router.change("POST /students/:id/promotions", promote)
   router.change("DELETE /students/:id/promotions/:promotion_id", remove_promotion)
+
+  // Moving a full record takes about 300 ms of CPU time at a stretch.
+  router.with(http.Options { cpu: 5s }, group => {
+    group.change("POST /students/:id/merge", merge_student)
+  })
 }
 
 data Added is Json { id: Int }
