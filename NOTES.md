@@ -54,7 +54,7 @@
 - A class or a failure on the day of a promotion belongs to the rank before. One on the day that the
   student started, or on the grading date, counts.
 - Classes that an earlier version saved less than 30 minutes apart stay, each counts, and they block no
-  other change to the record. But a merge moves only the first of a duplicate's, by rule 5.
+  other change to the record. But if they're in a duplicate, a merge keeps that class once, by rule 5.
 - A merge moves every suspension, even one that the student already has, and each counts toward the
   limit. A class that's in both records counts toward it once.
 - A month or a year is whole once its day of the month is reached. So six months from August 31 are

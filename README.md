@@ -90,6 +90,28 @@ A saved result has the student's line of the list as they were judged, and `rule
 and the promotions that it made, and removing one of those by itself gets 409 `from_grading`. Removing a
 student removes their results, and the grading stays.
 
+## Merging a student who was enrolled twice
+
+```sh
+call POST /students/1/merge '{"duplicate": 2}'
+```
+
+That moves the duplicate's classes and suspensions to the student, under new ids, removes the duplicate,
+and gives 204. The student keeps their own details, promotions and results. A class that's in both
+records, less than 30 minutes apart, is kept once, as the student had it.
+
+A merge that's refused changes neither record. The first of these that applies gives the reply:
+
+| Reply | When |
+|-|-|
+| 400 | The two ids are the same. |
+| 404 | Either record doesn't exist. |
+| 409 `has_history` | The duplicate has a promotion or a grading result. |
+| 409 `before_start` | It has a class or a suspension from before the student's start. |
+| 409 `record_full` | The student would have too many classes or suspensions. |
+| 409 `suspended` | One of its suspensions covers one of the student's promotions. Correct whichever is wrong. |
+| 409 `unclear_classes` | One entry would stand for two classes, as the student's 18:00 would for the duplicate's 17:45 and 18:15. Remove whichever is wrong. |
+
 ## Routes
 
 All but `/login` and `/healthz` need a bearer token. Only the head instructor may call those in bold.
@@ -105,6 +127,7 @@ All but `/login` and `/healthz` need a bearer token. Only the head instructor ma
 | `GET /students` | `limit`, and the last page's `next` as `after` |
 | `GET /students/:id` | The reply has their classes, suspensions, promotions and results. |
 | **`POST /students`, `PUT`, `DELETE /students/:id`** | `name`, `born_on`, `started_on`, `first_level` |
+| **`POST /students/:id/merge`** | `duplicate`, the other record's id |
 | `POST /students/:id/classes`, `DELETE …/classes/:id` | `day`, `starts_at` |
 | `POST /students/:id/suspensions`, `PUT`, `DELETE …/suspensions/:id` | `first_day`, and `last_day` if it has an end |
 | **`POST /students/:id/promotions`, `DELETE …/promotions/:id`** | `day`, `level` |
@@ -182,8 +205,15 @@ Changes to a record, as it's held in memory:
   record, with its promotion if it's a pass, and nothing else has changed. An amendment or a removal
   needs its row to be there, and changes only that row. A promotion can be removed exactly when no
   grading made it.
-- Only tested: which reason a refusal gives, the routes' own checks (a date in the future, a rank that
-  doesn't exist, a start before birth), that each route makes the right change, and saving it.
+- After a merge, the student has all of their own classes, and an entry less than 30 minutes from each
+  of the duplicate's. They have no class that neither record had. They have both records' suspensions, so
+  they're suspended on just the days that either was. Nothing else changes, and the record is within its
+  limits. A merge that's refused leaves the record as it was.
+- A merge gets `has_history` or `before_start` exactly when the table above says. It gets `record_full`
+  only if the two records together are over a limit, and `suspended` only if a promotion is covered.
+  Its only other refusal is `unclear_classes`. That this is never given needlessly is only tested.
+- Only tested: which reason any other refusal gives, the routes' own checks (a date in the future, a
+  rank that doesn't exist, a start before birth), that each route makes the right change, and saving it.
 
 Routes:
 
@@ -203,13 +233,18 @@ It also refuses two results on one day, a pass without its promotion, a start th
 a line that passes someone who wasn't eligible and has no reason, and any edit to what a panel saw. So a
 build from before gradings can't break those rules while it's still serving.
 
+Each merge checks that the record will show as many separate classes as the two did together, so that
+no entry stands for two. src/record.tests compares that count with a search of every selection.
+
 ### Only tested
 
-- src/model.tests makes random changes and gradings through the routes, and compares the refusals, the
-  saved records and results, the list and the sheet with a plain day-by-day model. That the sheet says
-  the same as the list isn't proved, and nor is the list's order, or that it has every student.
+- src/model.tests makes random changes, gradings and merges through the routes, and compares the
+  refusals, the saved records and results, the list and the sheet with a plain day-by-day model. That the
+  sheet says the same as the list isn't proved, and nor is the list's order, or that it has every student.
 - A grading is saved or undone in one transaction. src/gradings.tests races that with copies of itself,
   and with changes that clash with it.
+- A merge is saved, and its duplicate removed, in one transaction. src/merging.tests races that with
+  other merges, and with changes to either record.
 - src/lacks.tests reads the words for what a student lacks back as a rule, and checks that they ask
   for the same. It also checks that the options which are left out don't change who is close.
 - src/instructors.tests checks that there's just one head instructor, and the right one, after random
@@ -219,4 +254,5 @@ build from before gradings can't break those rules while it's still serving.
 - test/large_school.py compares the built server's list and sheet for 2,000 students with a day-by-day
   count, and needs `psql`. slow/huge_school.sh does so for 20,000, whose list takes 2 to 4 seconds.
   It also records, races and undoes the largest grading. slow/full_grading.sh does so with 300 full
-  records, which take about 8 seconds to grade and 2 to undo.
+  records, which take about 8 seconds to grade and 2 to undo. All three also race merges, and merge a
+  full record, which takes about a second.
