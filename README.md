@@ -147,81 +147,90 @@ NOTES.md has the smaller rules, and the choices that were made where SPEC.md is 
 
 ### Proved
 
+The proofs are about the code that works things out. They assume that Stet's libraries do as they say.
+These jobs around that code are only tested:
+
+- Reading a request or a rule's text, and loading and saving data.
+- Handing that code the right student, rules, date and margins, and making the change that a route names.
+- Copying its answers into the list, the sheets and a grading's saved results.
+- The routes' own checks, such as for a date in the future, a start before birth, a student who doesn't
+  exist, or one who is named twice.
+
 A student's figures, for any record and date:
 
 - Their rank is the last one that they had reached, and they're marked as suspended exactly when a
   suspension covers the date.
 - Days in grade are the days since the last promotion that no suspension covers, so overlapping
   suspensions never cost a day twice. Months in grade are the whole calendar months that those days
-  fill. While they keep their rank, neither ever falls, and both stand still during a suspension.
+  fill. As time passes at one rank, neither ever falls, and both stand still during a suspension.
 - The class count is the classes after the last promotion, up to the grading date. On the day of a
   promotion, it and the days and months in grade are all 0.
 - `last_failed` is the latest failure after the last promotion, up to the grading date, if there is one.
-- Age is the number of birthdays that they've had, for any date since they were born.
-- To be quick, the list loads only the classes from the start of a student's rank up to the date. For
-  a record that keeps the rules below, that gives the same figures and last failure as the whole
-  record, in any order, with or without the margin. That the SQL loads just those rows is only tested.
+- Age is the number of birthdays that they've had.
+- To be quick, the list loads only the classes from the start of a student's rank up to the date.
+  Leaving out the others changes no figure or status.
 
-Rules, once the `filters` library has read their text, which is only tested:
+Rules, and what a student lacks:
 
 - A rule is accepted exactly when all it does is compare figures with whole numbers from 0 to
-  1,000,000, and the library doesn't find it too deep. None is saved without being accepted.
-- A student is judged eligible exactly when the rule of the rank that they held that day is true of
-  their figures, with each name reading its own figure. src/meaning.stet spells out "true of".
-  That the list passes in the saved rules, and the date and margins that were asked for, is only tested.
+  1,000,000, and it isn't nested too deeply. None is saved without being accepted.
+- A student is eligible exactly when the rule of the rank that they held that day is true of their
+  figures. src/meaning.stet spells out "true of".
 - A student is told that they lack something exactly when their rank has a rule that they don't pass.
-  They do miss each limit that's named, they can't pass without making up what's listed unless a figure
-  goes down, and making it up is enough if the limits that they meet stay met. A choice never offers
-  two limits on the same side of one figure. Nor does it offer an option that's out of reach, such as
-  an upper limit that they've passed, beside one that isn't. Putting it into words is only tested, and
-  so is that the words keep every option when all are out of reach.
+  They do miss each limit that's named, and they can't pass without making up what's listed.
+- Making it up is enough, unless they go over an upper limit meanwhile, as by turning 14 under
+  `age <= 13` or `age != 14`. Nothing warns of that, so a student who is close may never pass.
 - They're close exactly when the margin's classes and days would make up what they lack, and a
-  suspended day adds nothing to their time in grade. That doesn't promise that they'll pass by then,
-  since they may go over an upper limit.
-- Judging a student never panics, unless it runs out of stack. That the deepest rule which is accepted
-  doesn't is only tested.
+  suspended day adds nothing to their time in grade.
+- A choice ("either … or …") never offers two minimums, or two maximums, for one figure. It leaves out
+  an option whose upper limit they've already passed, unless that's so of every option. It may still
+  offer one that they can't finish before they pass its limit.
+- Judging a student never crashes, unless it runs out of stack.
+- Only tested: putting what they lack into words, keeping every option when they've passed the limits
+  of all, and that the deepest rule doesn't run out of stack.
 
-A grading's result, given its student's record and the school's ranks and rules:
+Each result of a grading:
 
-- It's accepted exactly when none of the codes from `already_graded` on applies, and otherwise gets the
-  first that does. The record won't refuse one that's accepted.
-- Nobody passes without a reason unless the rule of the rank that they held is true of their figures
-  that day. A pass goes to the level that was named, or else to the next rank up.
-- What's kept is the line that the list's code gives with the default margins, the text of that rank's
-  rule, the new rank's name, and the outcome and reason that were sent.
-- Only tested: filling in the line from the proved figures and status, finding the student, noticing
-  one who is named twice, and saving and showing what's kept.
+- It's accepted exactly when none of the codes in the table, from `already_graded` down, applies.
+  Otherwise it gets the first that does. One that's accepted can be added to the student's record.
+- Nobody passes without a reason unless they're eligible that day. A pass goes to the level that was
+  named, or else to the next rank up.
+- What's kept is the student's line of that day's list with the default margins, the text of their
+  rank's rule, the new rank's name, and the outcome and reason that were sent.
 
-Changes to a record, as it's held in memory:
+Changes to a student's record:
 
-- No change, including any that's added later, leaves a promotion inside a suspension, two classes with
-  the same day and start time, ranks out of order, or anything dated before the student's start.
-  Nor does any put a class less than 30 minutes from another on that day.
-- No change leaves a pass without its promotion, or with a second promotion or result on its day. None
-  alters or removes a result, except undoing its grading. That removes just that result, and for a pass,
-  its promotion.
+- No change puts a promotion inside a suspension, ranks out of order, or anything before the student's
+  start. Nor does any put a class less than 30 minutes from another on that day.
+- No change leaves a pass without its promotion, or with a second promotion or result on its day.
+- While the student is enrolled, only undoing a grading alters their results. That removes just its own
+  result, and for a pass, its promotion. Removing the student deletes them all, which is only tested.
 - A class, a suspension, a promotion, a result or a correction is accepted exactly when it keeps those
   rules, the record has room, and a result is the only one of its day and its grading. It's then in the
-  record, with its promotion if it's a pass, and nothing else has changed. An amendment or a removal
-  needs its row to be there, and changes only that row. A promotion can be removed exactly when no
+  record, with its promotion if it's a pass, and nothing else has changed.
+- Amending or removing an entry changes only that entry. A promotion can be removed exactly when no
   grading made it.
-- After a merge, the student has all of their own classes, and an entry less than 30 minutes from each
-  of the duplicate's. They have no class that neither record had. They have both records' suspensions, so
-  they're suspended on just the days that either was. Nothing else changes, and the record is within its
-  limits. A merge that's refused leaves the record as it was.
-- A merge gets `has_history` or `before_start` exactly when the table above says. It gets `record_full`
-  only if the two records together are over a limit, and `suspended` only if a promotion is covered.
-  Its only other refusal is `unclear_classes`. That this is never given needlessly is only tested.
-- Only tested: which reason any other refusal gives, the routes' own checks (a date in the future, a
-  rank that doesn't exist, a start before birth), that each route makes the right change, and saving it.
+- Which code a refused change gets is only tested, beyond what's said here of gradings and merges.
+
+Merging:
+
+- No class is lost. What's proved is that the student keeps all of their own, has an entry less than 30
+  minutes from each of the duplicate's, and gains none that neither record had. That one entry never
+  stands for two classes is checked on every merge.
+- No suspended day is lost or added, since the student gets all of the duplicate's suspensions.
+- Nothing else in the student's record changes, and it stays within its limits. A merge that's refused
+  changes nothing in it.
+- It gets `has_history` or `before_start` exactly when the table of replies says. It gets `suspended`
+  only if a promotion is covered, and `record_full` only if the two records' sizes add up to more than
+  a limit.
+- Only tested: that a merge goes ahead whenever it should, that a class in both records counts once
+  toward the limit, and that the duplicate is removed in the same step.
 
 Routes:
 
 - All but `/login` and `/healthz` ask for a signed-in instructor. The list of accounts asks for the
   head instructor, and so does every route that writes, except those for classes, suspensions and
   one's own session or password. Checking a password, a token and a role is only tested.
-
-The proofs assume the claims of Stet's libraries, and that the libraries' other code does as it says.
 
 ### Checked as it runs
 
