@@ -42,3 +42,57 @@ born on 2012-05-01 and started on 2026-01-01, and the list is for 2026-04-25.
    `HEAD_NAME`, and the former head keeps their rights and their session.
 8. **A very large rule is saved, and then breaks the list.** With 20,000 students, 111 copies of
    `classes > 999` joined by `and` make the list and the sheet fail with 507. With 50, both work.
+
+## 2027-01-07, at 020df02
+
+**One small bug, in wording.** I found no lost data, and no wrong figure or status. I looked where the
+review above didn't, on the running server:
+
+- Cutting the database's connections about 1,400 times, often at the commit, during enrollments, merges,
+  gradings and undoing. Repeated under its key, each change happened exactly once.
+- Upgrading the data of a build from before gradings (c548702) while that build went on serving. A dump
+  and restore. A database with another time zone, date style and client encoding.
+- 250 races on two copies, in which a student, a rank or a grading is removed during other requests.
+  Gradings of 300 while eight callers recorded classes.
+- Accounts: email addresses and other scripts as names, changing a password, disabling someone who is
+  signed in to another copy, one key from two instructors, and 14 starts with different head settings.
+- Paging through ties and removed rows, misspelled and repeated fields, 39 spellings of rules, the order
+  of names with letters such as Ł and Đ, and line breaks in the results sheet.
+- Wide and deep rules for 20,000 students (3 to 8 seconds), and 1,001 ranks with the longest rules.
+  After I filled the tables by SQL, the list got 504 for as long as Postgres took `attendance` to be
+  empty. `analyze` cured it.
+
+Kim is as above, with no classes, and the list is again for 2026-04-25.
+
+### The bug
+
+**A choice inside a choice offers two minimums for one figure.** Her status is right, and each option
+would let her pass, but the panel is shown a needless one.
+
+- **Input:** the rule `classes >= 60 or (age <= 15 and (classes >= 48 or months_in_grade >= 12))`.
+- **Right answer:** "either 48 more classes (has 0 of 48) or 9 more months in grade (has 3 of 12)".
+  NOTES.md says that of several limits on the same side of a figure, a student is told only of the
+  nearest. README.md says, under "Proved", that a choice never offers two minimums for one figure.
+- **What it did:** the list, the sheet and her saved result say "either 60 more classes (has 0 of 60) or
+  [either 48 more classes (has 0 of 48) or 9 more months in grade (has 3 of 12)]".
+- Parentheses alone are enough. `(classes >= 48 or age >= 18) or classes >= 60` offers both 48 and 60,
+  and the same rule without them offers only 48.
+
+### For the owner to decide
+
+These follow README.md or NOTES.md too, and the worst is first. Cases 1 to 8 are still open.
+
+9. **Correcting one result means judging the whole grading again, under today's rules.** Kim and Bob
+   pass with a class each under `classes >= 1`, and the rule is later raised to 2. A suspension that
+   covers Bob's pass can only be recorded once the grading is undone. Kim's pass, sent again, then gets
+   `needs_reason`. With a reason, it's saved as `close` under `classes >= 2`, which the panel never saw.
+   Should it be possible to undo a single result?
+10. **The nearest limit can hide the only one that will work.** Under
+    `classes >= 60 or (classes >= 48 and age <= 13)`, Kim lacks just "48 more classes". She turns 14 six
+    days later, and then lacks 60. Unlike in case 2, the way that she can pass isn't mentioned at all.
+11. **One mistyped `HEAD_NAME` retires the head's account for good.** Start once with `haed`, and the
+    head is demoted and disabled. Starting with the right name again only logs a warning, as it does in
+    case 7, and their login gets 403. They can only be head under another name.
+12. **From 10:00 UTC, tomorrow's date is accepted.** At 17:06 UTC on 2027-01-07, a grading dated
+    2027-01-08 passed a student who only turned 12 on that day, under `age >= 12` and with no reason.
+    Should the school's time zone be a setting?
