@@ -5,7 +5,7 @@ import tasks
 import server/scenarios { Reply, TestClient }
 import ./school {
   attend, details, enrolled, flunks, graded, hire, id_of, is_refused, merged, open_school, promoted,
-  put_rule, rows_at, school_keys, suspended, with_server,
+  put_rule, rows_at, school_keys, span, suspended, with_server,
 }
 
 with scenarios
@@ -156,6 +156,25 @@ test "a merge never counts a class twice, or loses one" {
     expect merged(head, kim, twin).status() == 204
     expect rows_at(head.get(kim), "classes", ["day", "starts_at"])
       == ["2026-01-05|18:00:00", "2026-01-12|18:00:00"]
+  })
+}
+
+test "a suspension that's in both records only has to be ended once" {
+  with_school(head => {
+    (kim, twin) = (student(head, "Kim", []), student(head, "Kim", []))
+    own = suspended(head, kim, "2026-03-01").int_at("id")
+    _ = suspended(head, twin, "2026-03-01")
+    expect merged(head, kim, twin).status() == 204
+    expect rows_at(head.get(kim), "suspensions", ["id"]) == ["{own}"]
+
+    expect head.put("{kim}/suspensions/{own}", span("2026-03-01", "2026-03-10")).status() == 204
+    expect listed(head, "2026-04-25", ["suspended", "figures.days_in_grade"]) == ["false|104"]
+
+    third = student(head, "Kim", [])
+    _ = suspended(head, third, "2026-03-01", "2026-03-12")
+    expect merged(head, kim, third).status() == 204
+    expect suspensions(head, kim) == ["2026-03-01|2026-03-10", "2026-03-01|2026-03-12"]
+    expect listed(head, "2026-04-25", ["suspended", "figures.days_in_grade"]) == ["false|102"]
   })
 }
 

@@ -70,6 +70,17 @@ test "a merge is refused only where adding the classes by hand would lose one" (
   }
 }
 
+test "a suspension that's in both records counts once toward the limit" {
+  var kim = with_classes([])
+  for days in 0..500 {
+    kim.suspend(Suspension { first_day: march(3), last_day: march(3).plus_days(days) })
+  }
+
+  before = copy kim
+  kim.merge(before)
+  expect kim == before
+}
+
 test "of the reasons to refuse a merge, the first gives the reply" {
   var kim = with_classes([0]), duplicate = with_classes([-15, 15])
   kim.promote(Promotion { day: march(20), level: 20 })
