@@ -149,7 +149,12 @@ fn Pupil.absorb(edit self, twin: Pupil) -> Text? {
   if not twin.promotions.is_empty() or not twin.results.is_empty() { return "has_history" }
   begun = twin.classes.map(class => class.day) + twin.suspensions.map(barred => barred.first)
   if begun.any(day => day < @started) { return "before_start" }
-  @suspensions += twin.suspensions.map(barred => Barred { ..copy barred, id: 0 })
+  spans = @suspensions.map(barred => (barred.first, barred.last))
+  for barred in twin.suspensions {
+    if spans.has((barred.first, barred.last)) { continue }
+    @suspensions.push(Barred { ..copy barred, id: 0 })
+  }
+
   if not @makes_sense() { return "suspended" }
 
   // Each of the twin's classes is new, or has an entry of the pupil's all to itself.
@@ -172,6 +177,12 @@ fn Pupil.absorb(edit self, twin: Pupil) -> Text? {
 fn Pupil.merge_a_twin(edit self, head: TestClient, edit rng: random.Rng) {
   path = enrolled(head, details("Twin", started_on: days[0]))
   var twin = Pupil { path, name: "Twin", started: days[0] }, after = copy self
+  for barred in @suspensions {
+    if rng.below(2) == 0 { continue }  // The rest were recorded on both.
+    id = suspended(head, twin.path, barred.first, barred.last).int_at("id")
+    twin.suspensions.push(Barred { ..copy barred, id })
+  }
+
   for _ in 0..rng.below(6) { twin.try_change(head, edit rng) }
   reply = merged(head, @path, twin.path)
   if after.absorb(twin) is some(code) {

@@ -294,11 +294,19 @@ pub fn Record.merge(edit self, duplicate: Record) {
       or every other_id, other in @classes { id == other_id or not is_same_class(class, other) }
   }
 
-  // Every suspension is moved as it is, so no suspended day is lost.
+  // The student's suspensions stay, and each other one is moved as it is.
+  spec others = duplicate.suspensions.values().filter(offered => not has_days_of(old self, offered))
+  claim every id, own in old @suspensions { @suspensions.get(id) == some(own) }
   claim if succeeds {
-    @suspensions.values() == (old @suspensions).values() + duplicate.suspensions.values()
+    @suspensions.values() == (old @suspensions).values() + others
   }
 
+  // None of theirs gains a copy, which would stay in force when it's ended.
+  claim every id, suspension in @suspensions {
+    (old @suspensions).has(id) or not has_days_of(old self, suspension)
+  }
+
+  // No suspended day is lost or added.
   claim if succeeds {
     every day: Int {
       is_barred(self, day) == (is_barred(old self, day) or is_barred(duplicate, day))
@@ -316,8 +324,7 @@ pub fn Record.merge(edit self, duplicate: Record) {
     == (not has_history and not details_fit(duplicate, old @student))
 
   claim if fails Refusal.record_full {
-    @classes.size + duplicate.classes.size > 20_000
-      or @suspensions.size + duplicate.suspensions.size > 500
+    @classes.size + duplicate.classes.size > 20_000 or @suspensions.size + others.size > 500
   }
 
   claim if fails Refusal.suspended {
@@ -441,6 +448,12 @@ pub spec fn is_same_class(a: Class, b: Class) -> Bool {
 
 spec fn is_barred(record: Record, day: Int) -> Bool {
   any _, suspension in record.suspensions { is_within(suspension, day) }
+}
+
+spec fn has_days_of(record: Record, suspension: Suspension) -> Bool {
+  any _, own in record.suspensions {
+    own.first_day == suspension.first_day and own.last_day == suspension.last_day
+  }
 }
 
 spec fn suspension_fits(record: Record, suspension: Suspension) -> Bool {
