@@ -2,14 +2,7 @@
 
 ## Open questions about the spec
 
-- The ticket for merging doesn't say what happens where moving everything would break rule 4 or 5. Are
-  these the right answers?
-  - A duplicate's suspension covers one of the student's promotions. Shortening it would lose a
-    suspended day, so the merge gets 409 `suspended`.
-  - Both records have the same class, less than 30 minutes apart. It's kept once, as the student's
-    own entry, and the merge goes ahead.
-  - The duplicate has two classes where the student has one, such as 17:45 and 18:15 against 18:00.
-    Keeping only the student's would lose a class, so the merge gets 409 `unclear_classes`.
+None.
 
 ## Rules that must always hold
 
@@ -31,7 +24,8 @@
     all, whatever is sent at the same time.
 12. No grading passes a student who wasn't eligible, unless it gives a reason.
 13. A saved result never changes until its grading or its student is removed.
-14. A merge loses no class that the student attended, and no day on which they were suspended.
+14. A merge loses no class that the student attended, and no day on which they were suspended. It
+    never adds a copy of a suspension that the student has.
 15. A merge happens whole or not at all, whatever is sent at the same time. One that's refused changes
     neither record.
 
@@ -55,8 +49,8 @@
   student started, or on the grading date, counts.
 - Classes that an earlier version saved less than 30 minutes apart stay, each counts, and they block no
   other change to the record. But if they're in a duplicate, a merge keeps that class once, by rule 5.
-- A merge moves every suspension, even one that the student already has, and each counts toward the
-  limit. A class that's in both records counts toward it once.
+- A class or a suspension that's in both records of a merge counts once toward the limit. Suspensions
+  that only overlap both stay, and so do two with the same days that only one of the records has.
 - A month or a year is whole once its day of the month is reached. So six months from August 31 are
   up on March 1, as is the birthday of someone born on February 29 in a common year.
 - The margins for being close are 5 classes and 30 days, unless others are asked for. A student is

@@ -98,7 +98,8 @@ call POST /students/1/merge '{"duplicate": 2}'
 
 That moves the duplicate's classes and suspensions to the student, under new ids, removes the duplicate,
 and gives 204. The student keeps their own details, promotions and results. A class that's in both
-records, less than 30 minutes apart, is kept once, as the student had it.
+records, less than 30 minutes apart, is kept once, as the student had it. So is a suspension with the
+same first and last days in both, or with the same first day and no end.
 
 A merge that's refused changes neither record. The first of these that applies gives the reply:
 
@@ -217,12 +218,13 @@ Merging:
 - No class is lost. What's proved is that the student keeps all of their own, has an entry less than 30
   minutes from each of the duplicate's, and gains none that neither record had. That one entry never
   stands for two classes is checked on every merge.
-- No suspended day is lost or added, since the student gets all of the duplicate's suspensions.
+- No suspended day is lost or added. The student keeps their own suspensions, and gets each of the
+  duplicate's unless they had one with the same days, so none of theirs gains a copy.
 - Nothing else in the student's record changes, and it stays within its limits. A merge that's refused
   changes nothing in it.
 - It gets `has_history` or `before_start` exactly when the table of replies says. It gets `suspended`
-  only if a promotion is covered, and `record_full` only if the two records' sizes add up to more than
-  a limit.
+  only if a promotion is covered, and `record_full` only if the student would have too many
+  suspensions, or the two records' classes add up to more than the limit.
 - Only tested: that a merge goes ahead whenever it should, that a class in both records counts once
   toward the limit, and that the duplicate is removed in the same step.
 

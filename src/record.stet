@@ -273,8 +273,8 @@ pub fn Record.correct(edit self, student: Student) {
   @student = student
 }
 
-// Takes in the classes and suspensions of another record of the same student. A class that's in
-// both records is kept once, as this one has it.
+// Takes in the classes and suspensions of another record of the same student. One that's in both
+// records is kept once, as this one has it.
 pub fn Record.merge(edit self, duplicate: Record) {
   // No class is lost, and none is made up.
   claim every id, class in old @classes { @classes.get(id) == some(class) }
@@ -348,7 +348,9 @@ pub fn Record.merge(edit self, duplicate: Record) {
   (own, offered) = (@classes.values(), duplicate.classes.values())
   missing = missing_classes(own, offered)
   if own.size + missing.size > max_classes { fail Refusal.record_full }
-  if @suspensions.size + duplicate.suspensions.size > max_suspensions { fail Refusal.record_full }
+
+  new_suspensions = duplicate.suspensions.values().filter(other => not @has_suspension(other))
+  if @suspensions.size + new_suspensions.size > max_suspensions { fail Refusal.record_full }
   if @promotions.any((_, promotion) => duplicate.is_suspended_on(promotion.day)) {
     fail Refusal.suspended
   }
@@ -357,7 +359,13 @@ pub fn Record.merge(edit self, duplicate: Record) {
   if count_distinct(own + missing) < count_distinct(own + offered) { fail Refusal.unclear_classes }
 
   add_all(edit @classes, missing)
-  add_all(edit @suspensions, duplicate.suspensions.values())
+  add_all(edit @suspensions, new_suspensions)
+}
+
+fn Record.has_suspension(self, suspension: Suspension) -> Bool {
+  claim result == has_days_of(self, suspension)
+
+  @suspensions.any((_, own) => own == suspension)
 }
 
 fn add_all<T: Copy + Equal + Owned>(edit rows: Map<Int, T>, added: [T]) {

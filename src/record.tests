@@ -81,6 +81,16 @@ test "a suspension that's in both records counts once toward the limit" {
   expect kim == before
 }
 
+test "a suspension that only the duplicate has is moved as often as it's there" {
+  var kim = with_classes([]), duplicate = with_classes([])
+  (ended, endless) =
+    (Suspension { first_day: march(3), last_day: march(9) }, Suspension { first_day: march(3) })
+  kim.suspend(ended)
+  for suspension in [ended, endless, ended, endless] { duplicate.suspend(suspension) }
+  kim.merge(duplicate)
+  expect kim.suspensions.values() == [ended, endless, endless]
+}
+
 test "of the reasons to refuse a merge, the first gives the reply" {
   var kim = with_classes([0]), duplicate = with_classes([-15, 15])
   kim.promote(Promotion { day: march(20), level: 20 })

@@ -228,13 +228,13 @@ def contents(id, token):
 
 
 def check_largest_merge(token):
-    """Fills an empty record from a full one, and then offers it all of those classes again."""
+    """Fills an empty record from a full one, and then offers it all of that again."""
     first = STUDENTS + 1
     full = {**make_student(random.Random(2), 1), "id": first}
     empty = {**full, "classes": [], "suspensions": []}
-    import_students([full, {**empty, "id": first + 1}, {**full, "id": first + 2, "suspensions": []},
+    import_students([full, {**empty, "id": first + 1}, {**full, "id": first + 2},
                      {**empty, "id": first + 3, "classes": [(full["started"], 23)]},
-                     {**empty, "id": first + 4, "suspensions": full["suspensions"][:1]}])
+                     {**empty, "id": first + 4, "suspensions": [(full["started"], None)]}])
     before, kept = contents(first, token), first + 1
     assert [len(rows) for rows in before] == [MAX_CLASSES, MAX_SUSPENSIONS]
     for duplicate in (first, first + 2):
