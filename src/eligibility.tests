@@ -211,6 +211,41 @@ test "a student isn't offered a choice that they can never take" {
   })
 }
 
+// Kim has no classes, and is six days from turning 14. Each case is a rule, her status and her
+// lacks.
+fn expect_kim(cases: [(Str, Str, Str)]) {
+  with_server(() => {
+    head = open_school()
+    _ = enrolled(head, details("Kim", born_on: "2012-05-01"))
+    for (text, status, lacks) in cases {
+      expect put_rule(head, 10, text).status() == 200
+      listed = head.get("/eligibility?date=2026-04-25")
+      expect listed.text_at("students.0.status") == status
+      expect listed.json_at("students.0.lacks") == lacks
+    }
+  })
+}
+
+test "a choice inside a choice is worded as one" {
+  expect_kim([
+    (
+      "(classes >= 48 or age >= 18) or classes >= 60",
+      "not_yet",
+      `["either 48 more classes (has 0 of 48) or age 18 or over (is 13)"]`,
+    ),
+    (
+      "classes >= 60 or (age <= 15 and (classes >= 48 or months_in_grade >= 12))",
+      "not_yet",
+      `["either 48 more classes (has 0 of 48) or 9 more months in grade (has 3 of 12)"]`,
+    ),
+    (
+      "classes >= 60 or (classes >= 48 and age >= 18)",
+      "not_yet",
+      `["either 60 more classes (has 0 of 60) or [48 more classes (has 0 of 48) and age 18 or over (is 13)]"]`,
+    ),
+  ])
+}
+
 test "the panel's sheet has the list's lines, and a name can't run as a formula" {
   with_server(() => {
     head = open_school()
