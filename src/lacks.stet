@@ -197,10 +197,12 @@ pub spec fn is_lacking(lacking: Condition, figures: Figures) -> Bool {
 }
 
 // No choice offers two limits on the same side of one figure, since the nearer would do for both.
+// Nor can one be hidden a level down, since each option is a single limit or several needs.
 pub spec fn has_no_spare_choice(lacking: Condition) -> Bool {
   match lacking {
-    :all_of(parts) => every part in parts { has_no_spare_choice(part) }
-    :any_of(parts) => (every part in parts { has_no_spare_choice(part) }) and are_distinct(parts)
+    :all_of(parts) => parts.size > 1 and every part in parts { has_no_spare_choice(part) }
+    :any_of(parts) => are_distinct(parts)
+      and every part in parts { part is not :any_of(_) and has_no_spare_choice(part) }
     :at_least(_, _) | :at_most(_, _) => true
   }
 }

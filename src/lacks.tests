@@ -4,9 +4,11 @@ import ./rule
 
 const kim = Figures { classes: 45, days_in_grade: 170, months_in_grade: 5, age: 11 }
 
-fn kim_lacks(text: Str) -> List<Text> {
-  in_words(unmet(rule.parse(text).condition, kim) else return [], kim)
+fn words_for(text: Str, figures: Figures) -> List<Text> {
+  in_words(unmet(rule.parse(text).condition, figures) else return [], figures)
 }
+
+fn kim_lacks(text: Str) -> List<Text> { words_for(text, kim) }
 
 test "only what's missing is listed, with how much" {
   expect kim_lacks("classes >= 48 and months_in_grade >= 6 and age >= 12") == [
@@ -110,6 +112,17 @@ test "a student lacks nothing exactly when the filter itself passes" (seed: u32)
     if lacking is some(left) {
       expect not in_words(left, figures).is_empty()
       expect unmet(left, figures) == some(left)  // Nothing that's listed has been met.
+    }
+  }
+}
+
+test "a choice reads the same however its options are grouped" (seed: u32) {
+  var rng = random.new(seed)
+  (a, b, c) = (random_rule(edit rng, 2), random_rule(edit rng, 2), random_rule(edit rng, 2))
+  for _ in 0..10 {
+    figures = random_figures(edit rng)
+    for grouped in ["({a} or {b}) or {c}", "{a} or (age <= 4 and ({b} or {c}))"] {
+      expect words_for(grouped, figures) == words_for("{a} or {b} or {c}", figures)
     }
   }
 }
