@@ -61,7 +61,8 @@ None.
 - A list for a future date counts the days until then, but only the classes that are recorded.
 - Where a rule offers several limits on the same side of a figure, as `in (…)` does, a student is told
   only of the nearest. So an 11-year-old lacks "age 12 or over" under `age in (12, 13)`. That's so even
-  if they're all out of reach.
+  if they're all out of reach. Where all that's left of an option is itself a choice, the two are worded
+  as one choice, in the rule's order. An option with several needs keeps its brackets.
 - No figure goes down while a student holds a rank. So an upper limit that they've passed is out of
   reach, as is an `and` with any part out of reach, and a choice whose options all are. At any depth, a
   choice leaves out the options that are out of reach, unless they all are. If one option is left, it's

@@ -183,9 +183,10 @@ Rules, and what a student lacks:
   `age <= 13` or `age != 14`. Nothing warns of that, so a student who is close may never pass.
 - They're close exactly when the margin's classes and days would make up what they lack, and a
   suspended day adds nothing to their time in grade.
-- A choice ("either … or …") never offers two minimums, or two maximums, for one figure. It leaves out
-  an option whose upper limit they've already passed, unless that's so of every option. It may still
-  offer one that they can't finish before they pass its limit.
+- A choice ("either … or …") never has another choice as an option, and no two of its options are
+  both just a minimum, or both just a maximum, for one figure. It leaves out an option whose upper limit
+  they've already passed, unless that's so of every option. It may still offer one that they can't
+  finish before they pass its limit.
 - Judging a student never crashes, unless it runs out of stack.
 - Only tested: putting what they lack into words, keeping every option when they've passed the limits
   of all, and that the deepest rule doesn't run out of stack.

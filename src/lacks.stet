@@ -19,7 +19,7 @@ pub fn unmet(condition: Condition, figures: Figures) -> Condition? {
     }
     :any_of(parts) => {
       left = unmet_parts(parts, figures)
-      if left.size < parts.size { none } else { choice_among(left, figures) }
+      if left.size < parts.size { none } else { choice_among(flattened(left), figures) }
     }
   }
 }
@@ -49,10 +49,32 @@ fn unmet_parts(parts: [Condition], figures: Figures) -> List<Condition> {
   left
 }
 
+// Puts the options of an inner choice in its place.
+fn flattened(options: [Condition]) -> List<Condition> {
+  claim every flat in result {
+    any option in options { is_option_of(option, flat) }
+  }
+
+  claim every option in options {
+    if option is :any_of(inner) {
+      every flat in inner { result.has(flat) }
+    } else {
+      result.has(option)
+    }
+  }
+
+  options.flat_map(option => if option is :any_of(inner) { inner } else { [option] })
+}
+
+spec fn is_option_of(option: Condition, flat: Condition) -> Bool {
+  if option is :any_of(inner) { inner.has(flat) } else { flat == option }
+}
+
 // Returns what to offer a student who meets none of these options.
 fn choice_among(take options: List<Condition>, figures: Figures) -> Condition {
   proved require every option in options {
-    is_lacking(option, figures)
+    option is not :any_of(_)
+      and is_lacking(option, figures)
       and has_no_spare_choice(option)
       and has_no_dead_option(option, figures)
   }
