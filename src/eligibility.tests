@@ -246,6 +246,23 @@ test "a choice inside a choice is worded as one" {
   ])
 }
 
+test "a student isn't asked for a number below zero" {
+  expect_kim([
+    ("age < 0", "not_yet", `["a rule that can be met"]`),
+    ("not (classes >= 0)", "not_yet", `["a rule that can be met"]`),
+    ("age < 0 or classes < 0", "not_yet", `["a rule that can be met"]`),
+    ("classes < 0 or age <= 5", "not_yet", `["age 5 or under (is 13)"]`),
+    ("(age < 0 and classes >= 4) or age <= 5", "not_yet", `["age 5 or under (is 13)"]`),
+    (
+      "age < 0 and classes >= 1",
+      "not_yet",
+      `["a rule that can be met","1 more class (has 0 of 1)"]`,
+    ),
+    ("age < 1", "not_yet", `["age 0 or under (is 13)"]`),
+    ("classes != 0", "close", `["1 more class (has 0 of 1)"]`),
+  ])
+}
+
 test "the panel's sheet has the list's lines, and a name can't run as a formula" {
   with_server(() => {
     head = open_school()
