@@ -2,6 +2,9 @@
 import ./condition { Condition, is_met }
 import ./standing { Figure, Figures }
 
+// No student has a figure below these.
+const lowest = Figures { classes: 0, days_in_grade: 0, months_in_grade: 0, age: 0 }
+
 // Returns the parts of the condition that are in the student's way, or none if they meet it.
 pub fn unmet(condition: Condition, figures: Figures) -> Condition? {
   claim (result is none) == is_met(condition, figures)
@@ -195,6 +198,8 @@ fn too_few(figure: Figure, has: Int, needs: Int) -> Text {
 }
 
 fn too_many(figure: Figure, has: Int, most: Int) -> Text {
+  proved require most >= 0
+
   (one, many) = unit(figure) else return "age {most} or under (is {has})"
   "at most {most.with_noun(one, many)} (has {has})"
 }
@@ -209,12 +214,14 @@ fn unit(figure: Figure) -> (Str, Str)? {
   }
 }
 
-// The figures miss every limit that this names, and it names something, or else can't be met.
+// The figures miss every limit that this names, and no upper limit is below zero. It names
+// something, or else can't be met.
 pub spec fn is_lacking(lacking: Condition, figures: Figures) -> Bool {
   match lacking {
     :all_of(parts) => parts.size > 0 and every part in parts { is_lacking(part, figures) }
     :any_of(parts) => every part in parts { is_lacking(part, figures) }
-    :at_least(_, _) | :at_most(_, _) => not is_met(lacking, figures)
+    :at_least(figure, bound) => figures.get(figure) < bound
+    :at_most(figure, bound) => 0 <= bound < figures.get(figure)
   }
 }
 
@@ -236,12 +243,14 @@ spec fn are_distinct(choices: [Condition]) -> Bool {
   }
 }
 
-// At any depth, a choice only has an option that's out of reach if they all are.
+// At any depth, a choice only has an option that's out of reach if they all are, and never one
+// that's out of everyone's reach.
 pub spec fn has_no_dead_option(lacking: Condition, now: Figures) -> Bool {
   match lacking {
     :all_of(parts) => every part in parts { has_no_dead_option(part, now) }
     :any_of(parts) => every part in parts {
       has_no_dead_option(part, now)
+        and not is_out_of_reach(part, lowest)
         and if is_out_of_reach(part, now) { is_out_of_reach(lacking, now) }
     }
     :at_least(_, _) | :at_most(_, _) => true

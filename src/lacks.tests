@@ -132,7 +132,7 @@ fn read_back(phrases: [Text], figures: Figures) -> rule.Rule {
   var text = phrases.map(phrase => "({phrase})").join(" and ")
   for figure in Figure.all {
     has = figures.get(figure)
-    for bound in -1..=4 {
+    for bound in 0..=4 {
       text = text
         .replace(too_few(figure, has, bound), "{figure.name} >= {bound}")
         .replace(too_many(figure, has, bound), "{figure.name} < {bound + 1}")
