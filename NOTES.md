@@ -67,6 +67,8 @@ None.
   reach, as is an `and` with any part out of reach, and a choice whose options all are. At any depth, a
   choice leaves out the options that are out of reach, unless they all are. If one option is left, it's
   worded as plain needs, with no "either".
+- A limit below zero, as in `age < 0`, is worded as `false` is: "a rule that can be met". A choice always
+  leaves out an option that needs either, and is itself worded so if it has no other.
 - The list is in order of status, then rank from the lowest, then name, ignoring case and accents.
 - A class, a promotion, a grading or a start can't be dated in the future, though a suspension can. The
   school's time zone isn't known, so a day has begun once it has anywhere.

@@ -187,9 +187,10 @@ Rules, and what a student lacks:
   both just a minimum, or both just a maximum, for one figure. It leaves out an option whose upper limit
   they've already passed, unless that's so of every option. It may still offer one that they can't
   finish before they pass its limit.
+- No upper limit that's named is below zero, and no choice offers an option that needs one, or `false`.
 - Judging a student never crashes, unless it runs out of stack.
-- Only tested: putting what they lack into words, keeping every option when they've passed the limits
-  of all, and that the deepest rule doesn't run out of stack.
+- Only tested: putting what they lack into words, keeping the other options when they've passed the
+  limits of all, and that the deepest rule doesn't run out of stack.
 
 Each result of a grading:
 

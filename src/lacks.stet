@@ -15,7 +15,10 @@ pub fn unmet(condition: Condition, figures: Figures) -> Condition? {
 
   match condition {
     :at_least(figure, bound) => if figures.get(figure) >= bound { none } else { condition }
-    :at_most(figure, bound) => if figures.get(figure) <= bound { none } else { condition }
+    :at_most(figure, bound) => {
+      if figures.get(figure) <= bound { return none }
+      if bound < 0 { Condition.any_of([]) } else { condition }  // The first is how `false` is held.
+    }
     :all_of(parts) => {
       left = unmet_parts(parts, figures)
       if left.is_empty() { none } else { joined(left, Condition.all_of(left)) }
@@ -74,7 +77,7 @@ spec fn is_option_of(option: Condition, flat: Condition) -> Bool {
 }
 
 // Returns what to offer a student who meets none of these options.
-fn choice_among(take options: List<Condition>, figures: Figures) -> Condition {
+fn choice_among(options: [Condition], figures: Figures) -> Condition {
   proved require every option in options {
     option is not :any_of(_)
       and is_lacking(option, figures)
@@ -87,12 +90,12 @@ fn choice_among(take options: List<Condition>, figures: Figures) -> Condition {
   claim has_no_dead_option(result, figures)
   claim every later: Figures {
     if is_met(result, later) {
-      any option in old options { is_met(option, later) }
+      any option in options { is_met(option, later) }
     }
   }
 
   claim every later: Figures {
-    if later.is_no_lower_than(figures) and (any option in old options { is_met(option, later) }) {
+    if later.is_no_lower_than(figures) and (any option in options { is_met(option, later) }) {
       is_met(result, later)
     }
   }
@@ -101,20 +104,18 @@ fn choice_among(take options: List<Condition>, figures: Figures) -> Condition {
   joined(choices, Condition.any_of(choices))
 }
 
-// Leaves out the options that the student can never take, unless that's all of them.
-fn within_reach(take options: List<Condition>, figures: Figures) -> List<Condition> {
+// Leaves out the options that the student can never take. If that's all of them, it only leaves out
+// those that nobody can.
+fn within_reach(options: [Condition], figures: Figures) -> List<Condition> {
   claim result
-    == if (old options).all(option => is_out_of_reach(option, figures)) {
-      old options
+    == if options.all(option => is_out_of_reach(option, figures)) {
+      options.filter(option => not is_out_of_reach(option, lowest))
     } else {
-      (old options).filter(option => not is_out_of_reach(option, figures))
+      options.filter(option => not is_out_of_reach(option, figures))
     }
 
-  if options.any(option => is_open(option, figures)) {
-    options.retain(option => is_open(option, figures))
-  }
-
-  options
+  start = if options.any(option => is_open(option, figures)) { figures } else { lowest }
+  options.filter(option => is_open(option, start))
 }
 
 fn is_open(option: Condition, figures: Figures) -> Bool {
@@ -289,4 +290,12 @@ pub spec fn stays_met(condition: Condition, now: Figures, later: Figures) -> Boo
 proof fn still_met(condition: Condition, now: Figures, later: Figures) {
   about stays_met(condition, now, later)
   claim if is_met(condition, now) and stays_met(condition, now, later) { is_met(condition, later) }
+}
+
+// What's lacking is only open if it's so by lower limits alone, and those are open to anyone.
+proof fn open_to_anyone(lacking: Condition, now: Figures) {
+  about is_out_of_reach(lacking, now)
+  claim if is_lacking(lacking, now) and not is_out_of_reach(lacking, now) {
+    not is_out_of_reach(lacking, lowest)
+  }
 }
