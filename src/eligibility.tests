@@ -2,8 +2,8 @@ import csv
 import keys
 import server/scenarios { TestClient, kill, start }
 import ./school {
-  attend, details, enrolled, open_school, promoted, put_rule, school_keys, span, suspended,
-  with_server,
+  attend, details, enrolled, flunks, graded, open_school, promoted, put_rule, school_keys, span,
+  suspended, with_server,
 }
 
 with scenarios
@@ -260,6 +260,48 @@ test "a student isn't asked for a number below zero" {
     ),
     ("age < 1", "not_yet", `["age 0 or under (is 13)"]`),
     ("classes != 0", "close", `["1 more class (has 0 of 1)"]`),
+  ])
+}
+
+test "the list, the sheet and a saved result say what a birthday changes" {
+  with_server(() => {
+    head = open_school()
+    kim = enrolled(head, details("Kim", born_on: "2012-05-01"))
+    _ = put_rule(head, 10, "classes >= 60 or (classes >= 48 and age <= 13)")
+    (now, later) = ("48 more classes (has 0 of 48)", "60 more classes (has 0 of 60)")
+    lacks = "[\"{now}\",\"from age 14: {later}\"]"
+    expect summary(head, "date=2026-04-25") == ["Kim White not_yet"]
+    expect head.get("/eligibility?date=2026-04-25").json_at("students.0.lacks") == lacks
+    expect csv.rows(head.get("/eligibility.csv?date=2026-04-25").body, ',')[1][10]
+      == "{now}; from age 14: {later}"
+
+    grading = graded(head, "2026-04-25", [flunks(kim)]).int_at("id")
+    expect head.get("/gradings/{grading}").json_at("results.0.lacks") == lacks
+    expect head.get("/eligibility?date=2026-05-01").json_at("students.0.lacks") == "[\"{later}\"]"
+  })
+}
+
+test "a birthday is only mentioned if it takes a student over a limit, and changes what they lack" {
+  four = `["4 more classes (has 0 of 4)"]`
+  expect_kim([
+    (
+      "age <= 13 and months_in_grade >= 4",
+      "close",
+      `["1 more month in grade (has 3 of 4)","from age 14: no way to pass"]`,
+    ),
+    (
+      "age != 14 and classes >= 4",
+      "close",
+      `["4 more classes (has 0 of 4)","from age 14: age 15 or over (is 13)","from age 14: 4 more classes (has 0 of 4)"]`,
+    ),
+    ("age <= 15 and classes >= 4", "close", four),
+    ("age in (13, 14) and classes >= 4", "close", four),
+    (
+      "age >= 14 and classes >= 4",
+      "close",
+      `["age 14 or over (is 13)","4 more classes (has 0 of 4)"]`,
+    ),
+    ("age <= 13", "eligible", "[]"),
   ])
 }
 
