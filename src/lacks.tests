@@ -1,6 +1,10 @@
 import error
 import random
+import time { Date }
+import ./record { Record, Student }
 import ./rule
+import ./standing { default_margin }
+import ./verdict { Verdict }
 
 const kim = Figures { classes: 45, days_in_grade: 170, months_in_grade: 5, age: 11 }
 
@@ -141,6 +145,7 @@ fn read_back(phrases: [Text], figures: Figures) -> rule.Rule {
 
   for (words, meaning) in [
     ("a rule that can be met", "false"),
+    ("no way to pass", "false"),
     ("either ", ""),
     ("[", "("),
     ("]", ")"),
@@ -175,19 +180,60 @@ fn is_made_up(condition: Condition, now: Figures, later: Figures) -> Bool {
   }
 }
 
+fn raised(now: Figures, gain: Figures) -> Figures {
+  Figures {
+    classes: now.classes + gain.classes,
+    days_in_grade: now.days_in_grade + gain.days_in_grade,
+    months_in_grade: now.months_in_grade + gain.months_in_grade,
+    age: now.age + gain.age,
+  }
+}
+
 test "the options that are left out make no difference to who is close" (seed: u32) {
   var rng = random.new(seed)
   parsed = rule.parse(random_rule(edit rng, 4))
   for _ in 0..20 {
     (now, gain) = (random_figures(edit rng), random_figures(edit rng))
     lacking = unmet(parsed.condition, now) else continue
-    later = Figures {
-      classes: now.classes + gain.classes,
-      days_in_grade: now.days_in_grade + gain.days_in_grade,
-      months_in_grade: now.months_in_grade + gain.months_in_grade,
-      age: now.age + gain.age,
+    later = raised(now, gain)
+    expect (unmet(lacking, later) is none) == is_made_up(parsed.condition, now, later)
+  }
+}
+
+fn january(year: Int, day: Int) -> Date { Date.of(year, 1, day) else panic("not a date") }
+
+// Judges a student of this age who has no classes, and started two days ago.
+fn judged(parsed: rule.Rule, age: Int) -> Verdict {
+  (born_on, started_on, day) = (january(2026 - age, 1), january(2026, 2), january(2026, 4))
+  record = Record { student: Student { name: "Kim", born_on, started_on, first_level: 10 } }
+  verdict.judge(record, Map.of_pairs([(10, parsed)]), day, default_margin) else panic("not started")
+}
+
+test "what a student is told is still right after their next birthday" (seed: u32) {
+  var rng = random.new(seed)
+  text = random_rule(edit rng, 4)
+  parsed = rule.parse(text)
+  for age in 0..4 {
+    Verdict { standing, lacks, .. } = judged(parsed, age)
+    (now, prefix) = (standing.figures, "from age {age + 1}: ")
+    older = Figures { ..now, age: age + 1 }
+    needs = words_for(text, now)
+    expect lacks.first_items(needs.size) == needs
+
+    added =
+      lacks[needs.size..].map(phrase => copy phrase.strip_prefix(prefix) else panic("{phrase}"))
+    far = Figures { classes: 9, days_in_grade: 9, months_in_grade: 9, age: 9 }
+    if parsed.passes(now) or parsed.passes(older) or not is_made_up(parsed.condition, now, far) {
+      expect added.is_empty()
+      continue
     }
 
-    expect (unmet(lacking, later) is none) == is_made_up(parsed.condition, now, later)
+    expect added != needs
+    expect (added == ["no way to pass"]) == not is_made_up(parsed.condition, older, far)
+    as_read = read_back(if added.is_empty() { needs } else { added }, now)
+    for _ in 0..20 {
+      later = raised(older, random_figures(edit rng))
+      expect as_read.passes(later) == is_made_up(parsed.condition, older, later)
+    }
   }
 }
