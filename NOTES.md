@@ -69,6 +69,8 @@ None.
   worded as plain needs, with no "either".
 - A limit below zero, as in `age < 0`, is worded as `false` is: "a rule that can be met". A choice always
   leaves out an option that needs either, and is itself worded so if it has no other.
+- What a student would lack after their next birthday is the same as now if the same needs and options
+  are only in another order, or repeated. An age in it is still given as today's, as in "(is 13)".
 - The list is in order of status, then rank from the lowest, then name, ignoring case and accents.
 - A class, a promotion, a grading or a start can't be dated in the future, though a suspension can. The
   school's time zone isn't known, so a day has begun once it has anywhere.

@@ -58,6 +58,14 @@ close if `close_classes` more classes (5 by default) and `close_days` more days 
 what they lack. Those days begin with the grading date. They all add to age, but only those that no
 recorded suspension covers add to time in grade.
 
+If a student who still has a way to pass will go over an upper limit on age at their next birthday,
+their `lacks` ends with all that they'd lack a year older, with their other figures unchanged. Under
+`classes >= 60 or (classes >= 48 and age <= 13)`, a 13-year-old lacks "48 more classes (has 0 of 48)" and
+"from age 14: 60 more classes (has 0 of 60)". If every way would be out of reach, it ends with "from age
+14: no way to pass". Nothing is added if they'd lack nothing, or the same as now, and their status is
+the same either way. Only age, and only the next birthday, is looked at. So nothing warns of a later
+birthday, or of an upper limit on classes or time in grade.
+
 A line's `last_failed` is the day of the student's latest failure among the days whose classes count,
 or null. It doesn't affect their status, and rules can't use it.
 
@@ -178,9 +186,10 @@ Rules, and what a student lacks:
 - A student is eligible exactly when the rule of the rank that they held that day is true of their
   figures. src/meaning.stet spells out "true of".
 - A student is told that they lack something exactly when their rank has a rule that they don't pass.
-  They do miss each limit that's named, and they can't pass without making up what's listed.
+  They do miss each limit that's named, and they can't pass without making up what's listed for today.
 - Making it up is enough, unless they go over an upper limit meanwhile, as by turning 14 under
-  `age <= 13` or `age != 14`. Nothing warns of that, so a student who is close may never pass.
+  `age <= 13` or `age != 14`. So a student who is close may never pass. What's added about their next
+  birthday changes no status or figure. That it's added when it should be, and is right, is only tested.
 - They're close exactly when the margin's classes and days would make up what they lack, and a
   suspended day adds nothing to their time in grade.
 - A choice ("either … or …") never has another choice as an option, and no two of its options are
@@ -259,7 +268,8 @@ no entry stands for two. src/record.tests compares that count with a search of e
 - A merge is saved, and its duplicate removed, in one transaction. src/merging.tests races that with
   other merges, and with changes to either record.
 - src/lacks.tests reads the words for what a student lacks back as a rule, and checks that they ask
-  for the same. It also checks that the options which are left out don't change who is close.
+  for the same, today and after the next birthday. It also checks that the options which are left out
+  don't change who is close, and that regrouping a choice doesn't change its words.
 - src/instructors.tests checks that there's just one head instructor, and the right one, after random
   starts and changes to accounts, and after two copies start at once.
 - src/roster.tests and src/students.tests race changes that clash, and src/main.tests tries every

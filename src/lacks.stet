@@ -179,6 +179,41 @@ pub fn in_words(lacking: Condition, figures: Figures) -> List<Text> {
   }
 }
 
+// Returns the phrases to add if a student's next birthday takes them over an upper limit on age,
+// and that changes what they lack. `lacking` is what `unmet` returned for this condition.
+pub fn from_next_birthday(condition: Condition, lacking: Condition, now: Figures) -> List<Text> {
+  if not has_age_limit(condition, now.age) or not is_open(lacking, now) { return [] }
+  older = Figures { ..now, age: now.age + 1 }
+  later = unmet(condition, older) else return []
+  if not is_open(later, older) { return ["from age {older.age}: no way to pass"] }
+  if unordered(later) == unordered(lacking) { return [] }
+
+  proof lacked_all_along(later, now, older)
+  in_words(later, now).map(need => "from age {older.age}: {need}")
+}
+
+// However a rule spells an upper limit, its condition has it as `at_most`.
+fn has_age_limit(condition: Condition, age: Int) -> Bool {
+  match condition {
+    :all_of(parts) | :any_of(parts) => parts.any(part => has_age_limit(part, age))
+    :at_least(_, _) => false
+    :at_most(figure, bound) => figure == :age and bound == age
+  }
+}
+
+// Returns a key for each need, such that it makes no difference to reorder or repeat a rule's
+// parts.
+fn unordered(lacking: Condition) -> List<Text> {
+  match lacking {
+    :all_of(parts) => distinct(parts.flat_map(unordered))
+    :any_of(parts) => ["({distinct(parts.map(part => unordered(part).join("&"))).join("|")})"]
+    :at_least(figure, bound) => ["{figure.name}>={bound}"]
+    :at_most(figure, bound) => ["{figure.name}<={bound}"]
+  }
+}
+
+fn distinct(keys: [Text]) -> List<Text> { Set.of(keys).keys().sorted() }
+
 // A group inside another is put in brackets, or "a or b and c" could be read in two ways.
 fn as_part(part: Condition, figures: Figures) -> Text {
   proved require is_lacking(part, figures)
@@ -297,5 +332,15 @@ proof fn open_to_anyone(lacking: Condition, now: Figures) {
   about is_out_of_reach(lacking, now)
   claim if is_lacking(lacking, now) and not is_out_of_reach(lacking, now) {
     not is_out_of_reach(lacking, lowest)
+  }
+}
+
+// It then names no upper limit, so all of it was lacking earlier too.
+proof fn lacked_all_along(lacking: Condition, earlier: Figures, now: Figures) {
+  require now.is_no_lower_than(earlier)
+  claim if is_lacking(lacking, now)
+      and has_no_dead_option(lacking, now)
+      and not is_out_of_reach(lacking, now) {
+    is_lacking(lacking, earlier)
   }
 }

@@ -67,6 +67,32 @@ test "an option that's out of reach is left out at any depth, unless they all ar
     == ["either 3 more classes (has 45 of 48) or age 16 or over (is 11)"]
 }
 
+fn kim_is_warned(text: Str) -> List<Text> {
+  parsed = rule.parse(text).condition
+  from_next_birthday(parsed, unmet(parsed, kim) else return [], kim)
+}
+
+test "an upper limit on age is noticed however it's spelled" {
+  limit = each("age <= 11", "age < 12", "12 > age", "not (age >= 12)", "age = 11", "age in (9, 11)")
+  expect kim_is_warned("classes >= 48 and {limit}") == ["from age 12: no way to pass"]
+  expect kim_is_warned("classes >= 60 or classes >= 48 and {limit}")
+    == ["from age 12: 15 more classes (has 45 of 60)"]
+  expect kim_is_warned("age not in (11, 12)") == ["from age 12: age 13 or over (is 11)"]
+}
+
+test "a birthday adds nothing if it brings a pass, or the same needs, or there's no way to pass" {
+  expect kim_is_warned(
+    each(
+      "age <= 11 and classes >= 48 or age >= 12",
+      "age <= 11 and classes >= 48 or age >= 16 or classes >= 48",
+      "classes >= 48 and (age <= 11 or classes >= 48)",
+      "age <= 11 and classes <= 40",
+      "age <= 12 and classes >= 48",
+      "months_in_grade <= 11 and age >= 12 and classes >= 48",
+    )
+  ).is_empty()
+}
+
 test "however deep a rule is, it's either refused or explained" {
   for depth in 0..200 {
     text =

@@ -64,6 +64,9 @@ pub fn standing_on(record: Record, day: Day) -> Standing? {
     found.figures.age == birthdays(record.student.born_on, day)
   }
 
+  // A `Day` is in the years 1900 to 2999, so adding a year to an age can't overflow.
+  claim if result is some(found) { found.figures.age < 1_100 }
+
   // Nobody is given more than there was, or loses a month without being suspended.
   claim if result is some(found) {
     found.figures.classes <= record.classes.size

@@ -34,10 +34,13 @@ pub fn judge(record: Record, rules: Map<Level, Rule>, day: Day, margin: Margin) 
   }
 
   // They're told what `lacks.unmet` finds, and are close exactly when the margin makes that up.
+  // What a birthday changes comes after it, and has no part in their status.
   claim if result is some(verdict)
       and rules.get(verdict.standing.level) is some(saved)
       and lacks.unmet(saved.condition, verdict.standing.figures) is some(lacking) {
-    verdict.lacks == lacks.in_words(lacking, verdict.standing.figures)
+    verdict.lacks
+        == lacks.in_words(lacking, verdict.standing.figures)
+          + lacks.from_next_birthday(saved.condition, lacking, verdict.standing.figures)
       and (verdict.status == :close)
         == is_met(lacking, verdict.standing.figures_after(margin, record, day))
   }
@@ -63,5 +66,6 @@ pub fn judge(record: Record, rules: Map<Level, Rule>, day: Day, margin: Margin) 
   proof margin_lowers_nothing(record, day, margin)
   soon = standing.figures_after(margin, record, day)
   status: Status = if lacks.unmet(lacking, soon) is none { :close } else { :not_yet }
-  Verdict { standing, status, lacks: lacks.in_words(lacking, standing.figures) }
+  warning = lacks.from_next_birthday(rule.condition, lacking, standing.figures)
+  Verdict { standing, status, lacks: lacks.in_words(lacking, standing.figures) + warning }
 }
