@@ -6,8 +6,8 @@ import server/test_db
 import ./database
 import ./main
 import ./school {
-  attend, credentials, details, enrolled, hire, open_school, password_of, put_rule, school_keys,
-  signed_in, try_login, with_server,
+  attend, credentials, details, enrolled, hire, is_refused, open_school, password_of, put_rule,
+  school_keys, signed_in, try_login, with_server,
 }
 
 with scenarios
@@ -100,6 +100,43 @@ test "a new head instructor shuts out the former one, and may take them back as 
       restart_with_head(name)
       expect staff_list(shihan) == ["sensei 0", "ana 0", "shihan 1"]
     }
+  })
+}
+
+test "a head who was retired by a mistyped name can be made the head again" {
+  with_server(() => {
+    _ = open_school()
+    restart_with_head("sensie")
+    sensie = signed_in("sensie")
+    (own, former) = (path_of(sensie, "sensie"), path_of(sensie, "sensei"))
+    expect is_refused(sensie.post("{former}/make_head", ""), 409, "disabled")
+    expect sensie.post("{former}/enable", "").status() == 204
+    expect sensie.post("{former}/make_head", "").status() == 204
+    expect put_rule(sensie, 10, "age >= 12").status() == 403
+      and sensie.get("/ranks").status() == 200
+
+    sensei = signed_in("sensei")
+    expect put_rule(sensei, 10, "age >= 12").status() == 200
+    expect sensei.post("{own}/disable", "").status() == 204
+    for name in ["sensie", "sensei"] {
+      restart_with_head(name)
+      expect staff_list(sensei) == ["sensei 1", "sensie 0 disabled"]
+    }
+  })
+}
+
+test "only the head hands over, and it applies at once to those who are signed in" {
+  with_server(() => {
+    sensei = open_school()
+    ana = hire(sensei, "ana")
+    expect ana.post("{path_of(sensei, "ana")}/make_head", "").status() == 403
+    expect sensei.post("/instructors/nobody/make_head", "").status() == 404
+    expect sensei.post("{path_of(sensei, "sensei")}/make_head", "").status() == 204
+    expect staff_list(sensei) == ["sensei 1", "ana 0"]
+
+    expect sensei.post("{path_of(sensei, "ana")}/make_head", "").status() == 204
+    expect staff_list(ana) == ["sensei 0", "ana 1"]
+    expect sensei.get("/instructors").status() == 403 and sensei.get("/ranks").status() == 200
   })
 }
 
