@@ -1,5 +1,6 @@
 import keys
 import random
+import tasks
 import server/db { Schema }
 import server/scenarios { TestClient, move_clock, run_command, start, start_command, wait }
 import server/test_db
@@ -155,7 +156,7 @@ test "data that has several heads keeps only the latest, whichever of them the s
   })
 }
 
-test "the head instructor is always the one whom the settings added last" (seed: u32) {
+test "the head is whoever was added or named last, and any account can take over" (seed: u32) {
   set_time_limit(2m)
   with_server(() => {
     var rng = random.new(seed), head = "sensei", expected = Map<Text, Text>()
@@ -171,11 +172,20 @@ test "the head instructor is always the one whom the settings added last" (seed:
           head = name
         }
       } else if expected.has(name) {
-        (client, verb) = (signed_in(head), ["enable", "disable"][rng.below(2)])
-        reply = client.post("{path_of(client, name)}/{verb}", "")
-        expect reply.status() == if name == head { 403 } else { 204 }
-        if name != head {
+        (client, verb) = (signed_in(head), ["enable", "disable", "make_head"][rng.below(3)])
+        status = client.post("{path_of(client, name)}/{verb}", "").status()
+        if name == head {
+          expect status == if verb == "make_head" { 204 } else { 403 }
+        } else if verb != "make_head" {
+          expect status == 204
           expected[name] = if verb == "enable" { "{name} 0" } else { "{name} 0 disabled" }
+        } else if expected[name].ends_with("disabled") {
+          expect status == 409
+        } else {
+          expect status == 204
+          expected[head] = "{head} 0"
+          expected[name] = "{name} 1"
+          head = name
         }
       } else {
         _ = hire(signed_in(head), name)
@@ -184,12 +194,81 @@ test "the head instructor is always the one whom the settings added last" (seed:
 
       expect staff_list(signed_in(head)).sorted() == expected.values().sorted()
     }
+
+    // Whatever has happened, nobody has lost the role for good.
+    (client, heir) = (signed_in(head), expected.keys()[rng.below(expected.size)])
+    if heir != head {
+      expect client.post("{path_of(client, heir)}/enable", "").status() == 204
+    }
+
+    expect client.post("{path_of(client, heir)}/make_head", "").status() == 204
+    expect staff_list(signed_in(heir)).filter(line => line.contains(" 1")) == ["{heir} 1"]
   })
 }
 
 fn path_of(head: TestClient, name: Str) -> Text {
   at = staff_list(head).find_where(line => line.starts_with("{name} ")) else panic("not listed")
   "/instructors/{head.get("/instructors").text_at("items.{at}.id")}"
+}
+
+// What sensei may send while they hand over to ana.
+type Rival = name_ben | name_ana | name_sensei | disable_ana
+
+// The handover's status, the rival's, and then the accounts.
+table outcome(rival: Rival, is_handover_first: Bool) -> Str {
+  _            | true  => "204, 403, sensei 0, ana 1, ben 0"
+  :name_ben    | false => "403, 204, sensei 0, ana 0, ben 1"
+  :name_ana    | false => "403, 204, sensei 0, ana 1, ben 0"
+  :name_sensei | false => "204, 204, sensei 0, ana 1, ben 0"
+  :disable_ana | false => "409, 204, sensei 1, ana 0 disabled, ben 0"
+}
+
+test "a handover that races another change ends as if one of them had come first" {
+  set_time_limit(3m)
+  rival = each(Rival.all)
+  with_server(() => {
+    sensei = signed_in("sensei")
+    clients = [sensei, hire(sensei, "ana"), hire(sensei, "ben")]
+    paths = [
+      "{path_of(sensei, "ana")}/make_head",
+      match rival {
+        :name_ben => "{path_of(sensei, "ben")}/make_head"
+        :name_ana => "{path_of(sensei, "ana")}/make_head"
+        :name_sensei => "{path_of(sensei, "sensei")}/make_head"
+        :disable_ana => "{path_of(sensei, "ana")}/disable"
+      },
+    ]
+    statuses =
+      simulate(only: [], () => tasks.map_index(2, i => "{sensei.post(paths[i], "").status()}"))
+    head = clients.first_where(client => client.get("/instructors").status() == 200)
+      else panic("there's no head")
+    ended = (statuses + staff_list(head)).join(", ")
+    expect ended == outcome(rival, true) or ended == outcome(rival, false)
+  })
+}
+
+test "a start with a new head retires whoever is the head by then" {
+  set_time_limit(3m)
+  delay = 40ms * each(0..8)
+  with_server(() => {
+    sensei = signed_in("sensei")
+    _ = hire(sensei, "ana")
+    path = "{path_of(sensei, "ana")}/make_head"
+    status = simulate(only: [], () => {
+      _ = start_command("HEAD_NAME=shihan HEAD_PASSWORD='{password_of("shihan")}' PORT=9000")
+      wait(delay)
+      sensei.post(path, "").status()
+    })
+
+    wait(1m)
+    expect status is 204 | 401 | 403
+    expect staff_list(signed_in("shihan"))
+      == if status == 204 {
+        ["sensei 0", "ana 0 disabled", "shihan 1"]
+      } else {
+        ["sensei 0 disabled", "ana 0", "shihan 1"]
+      }
+  })
 }
 
 test "when copies start at once with different new heads, one head is left" {
