@@ -17,7 +17,8 @@ None.
 6. The panel's sheet says the same as the list.
 7. Only instructors see or record anything, and only the head instructor saves rules, promotes
    or merges students, records or undoes gradings and manages accounts.
-8. Once the server has started, exactly one account has the head instructor's rights.
+8. Once the server has started, exactly one account has the head instructor's rights, and it's enabled,
+   whatever is sent at the same time.
 9. A suspended day never brings a student closer in time in grade.
 10. No way to pass that's still open to a student is left out of what they're told.
 11. Every saved pass has exactly its one promotion, and a grading is saved or undone whole or not at
@@ -81,6 +82,7 @@ None.
   or was promoted to can't be removed. One that's only named in what a panel saw can.
 - An instructor who forgets their password is disabled and given a new account. A head instructor who
   does starts the server with a new `HEAD_NAME`.
+- A head who has handed over gets 403 if they repeat the request, even with its `idempotency-key`.
 - Data with several heads keeps the one who was added last, by the clocks of the machines that added
   them, whichever of them `HEAD_NAME` names.
 - `/healthz` says that the server is up, even if its database isn't.

@@ -16,10 +16,20 @@ Build it with `stet release`, which writes the server to out/. It takes these se
 | `HEAD_NAME`, `HEAD_PASSWORD` | The head instructor's account. The server doesn't start until it has one. |
 | `HOST`, `PORT`, `HOSTS` | Where it listens (127.0.0.1:8080 by default), and the names that it answers to. |
 
-A school has one head instructor, whom no route can disable. To replace them, start the server with a
-new `HEAD_NAME`. The former head becomes an ordinary instructor, disabled, and their sessions end. The
-new head may enable them. A `HEAD_NAME` that already has an account, even a former head's, gives it
-nothing.
+A school has one head instructor, whom no route can disable. They hand over to another instructor with
+`POST /instructors/:id/make_head`, and stay on as an ordinary one. That applies at once, even to someone
+who is signed in. A disabled instructor gets 409 `disabled`, and the head's own id changes nothing.
+
+To replace a head who can't hand over, start the server with a new `HEAD_NAME`. The former head becomes
+an ordinary instructor, disabled, and their sessions end. The new head may enable them. A `HEAD_NAME` that
+already has an account, even a former head's, gives it nothing.
+
+So a mistyped `HEAD_NAME` retires the real head, and correcting the setting isn't enough. To recover:
+
+1. Log in under the mistyped name, with the `HEAD_PASSWORD` that the server was started with.
+2. Find the real head's id in `GET /instructors`, and send `POST /instructors/:id/enable` and then
+   `POST /instructors/:id/make_head`.
+3. Log in as the real head, with their old password, and disable the mistyped account.
 
 With `HEAD_NAME` and `HEAD_PASSWORD` set in your shell too:
 
@@ -130,7 +140,7 @@ All but `/login` and `/healthz` need a bearer token. Only the head instructor ma
 | `POST /login`, `POST /logout` | `name` and `password`, to log in |
 | `POST /password` | `old_password`, `new_password` |
 | **`GET`, `POST /instructors`** | `name`, `password` |
-| **`POST /instructors/:id/disable`, `…/enable`** | |
+| **`POST /instructors/:id/disable`, `…/enable`, `…/make_head`** | |
 | `GET /ranks`, **`PUT`, `DELETE /ranks/:level`** | `name`. A higher level is a higher rank. |
 | **`PUT`, `DELETE /ranks/:level/rule`** | `rule` |
 | `GET /students` | `limit`, and the last page's `next` as `after` |
@@ -270,8 +280,9 @@ no entry stands for two. src/record.tests compares that count with a search of e
 - src/lacks.tests reads the words for what a student lacks back as a rule, and checks that they ask
   for the same, today and after the next birthday. It also checks that the options which are left out
   don't change who is close, and that regrouping a choice doesn't change its words.
-- src/instructors.tests checks that there's just one head instructor, and the right one, after random
-  starts and changes to accounts, and after two copies start at once.
+- src/instructors.tests checks that there's just one head instructor, who is enabled and the right one,
+  after random starts, handovers and changes to accounts, and after two copies start at once. It races a
+  handover with other changes to accounts, and with a start.
 - src/roster.tests and src/students.tests race changes that clash, and src/main.tests tries every
   route as a stranger and as an instructor.
 - test/large_school.py compares the built server's list and sheet for 2,000 students with a day-by-day

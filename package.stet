@@ -5,9 +5,10 @@ limits src/main.stet
   may listen on ($HOST or 127.0.0.1):($PORT or 8080)
   may connect to $DATABASE_URL
 
-  // A group's key counts as unchecked SQL, since it could name any table.
-  only src/roster may use db.unchecked
+  // A group's key counts as unchecked SQL, since it could name any table. So does reading the
+  // accounts' roles inside a transaction.
+  only src/roster, src/instructors may use db.unchecked
   only src/roster, src/ranks, src/gradings may use server/tables
 
-  // Only a start changes an account without the head instructor's permission.
+  // A start retires the former head, and a head who hands over lowers their own role.
   only src/instructors may use members.allowed_by_app

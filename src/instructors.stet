@@ -1,6 +1,8 @@
 // Instructors' accounts and sessions.
+import error
 import json { Json }
 import settings
+import sql
 import server/account
 import server/db { Tx }
 import server/http { Anyone, NoLimit, Request, Response, SignedIn, Staff }
@@ -13,23 +15,38 @@ pub const accounts = members_sql.Accounts {}
 // Every other instructor has role 0.
 pub const head_role = 1
 
-// Leaves the school with one head instructor, who is the one that the settings added last.
+// Leaves the school with one head instructor, who is the one that the settings add, if they do.
 pub fn settle_head() {
   // A new head takes over as they're added, so it doesn't matter if this machine's clock is behind.
-  former = head_ids()
-  members.add_admin_from_env_with("HEAD_NAME", "HEAD_PASSWORD", accounts, head_role, (tx, _) => {
-    retire(edit tx, former)
-  })
+  members.add_admin_from_env_with(
+    "HEAD_NAME",
+    "HEAD_PASSWORD",
+    accounts,
+    head_role,
+    (tx, added) => {
+      retire(edit tx, head_ids(edit tx).filter(id => id != added.id))
+    },
+  )
 
-  // There may be several in an earlier version's data, or if two copies have each just added one.
-  var heads = head_ids()
-  _ = heads.pop() else fail settings.invalid("HEAD_NAME", "has to be set at the first start")
-  if not heads.is_empty() { db.transaction(tx => retire(edit tx, heads)) }
+  // There may be several in an earlier version's data.
+  db.transaction(tx => {
+    var heads = head_ids(edit tx)
+    _ = heads.pop() else fail settings.invalid("HEAD_NAME", "has to be set at the first start")
+    retire(edit tx, heads)
+  })
 }
 
-// In the order that they joined, by the clocks of the machines that added them.
-fn head_ids() -> List<Text> {
-  members_sql.list().items.filter(member => member.role >= head_role).map(member => member.id)
+data Rights is sql.Row { id: Text, role: Int, disabled: Bool }
+
+// Returns every account, in the order that they joined, by the clocks of the machines that added
+// them. members_sql only reads outside a transaction, where the answer could go stale before it's
+// used.
+fn all_rights(edit tx: Tx) -> List<Rights> {
+  tx.all<Rights>(db.unchecked(`select id, role, disabled from st_member order by id collate "C"`))
+}
+
+fn head_ids(edit tx: Tx) -> List<Text> {
+  all_rights(edit tx).filter(member => member.role >= head_role).map(member => member.id)
 }
 
 // Makes each an ordinary instructor, and disables them, which ends their sessions.
@@ -51,6 +68,7 @@ pub fn add_routes(edit router: http.Router<Text>) {
   router.read("GET /instructors", list_instructors)
   router.change("POST /instructors/:id/disable", disable)
   router.change("POST /instructors/:id/enable", enable)
+  router.change("POST /instructors/:id/make_head", make_head)
 }
 
 fn log_in(_: Anyone<NoLimit>, request: Request) -> Response {
@@ -101,4 +119,18 @@ fn disable(head: Staff<Text>, edit tx: Tx, id: Str) {
 
 fn enable(head: Staff<Text>, edit tx: Tx, id: Str) {
   members.enable(edit tx, id, members.as_staff(head), accounts)
+}
+
+// The library checks the caller's role again in the transaction, so of two at once, one is refused.
+fn make_head(head: Staff<Text>, edit tx: Tx, id: Str) {
+  if id == head.id { return }
+  heir = all_rights(edit tx).first_where(member => member.id == id) else fail error.not_found()
+  if heir.disabled {
+    fail error.conflict("That instructor is disabled.", code: "disabled")
+  }
+
+  members.set_role(edit tx, id, head_role, members.as_staff(head), accounts)
+
+  // A staff caller's own permission doesn't let them step down.
+  members.set_role(edit tx, head.id, 0, members.allowed_by_app(), accounts)
 }

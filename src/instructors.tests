@@ -135,7 +135,9 @@ test "only the head hands over, and it applies at once to those who are signed i
     expect sensei.post("{path_of(sensei, "sensei")}/make_head", "").status() == 204
     expect staff_list(sensei) == ["sensei 1", "ana 0"]
 
-    expect sensei.post("{path_of(sensei, "ana")}/make_head", "").status() == 204
+    (keyed, path) = (sensei.with_header("idempotency-key", "k"), path_of(sensei, "ana"))
+    expect keyed.post("{path}/make_head", "").status() == 204
+    expect keyed.post("{path}/make_head", "").status() == 403
     expect staff_list(ana) == ["sensei 0", "ana 1"]
     expect sensei.get("/instructors").status() == 403 and sensei.get("/ranks").status() == 200
   })

@@ -25,6 +25,7 @@ fn set_up_instructor(name: Str) -> Customer {
     .put("new_password", "a much better one")
   instructor =
     scenarios.as_user(name).with_login(hire(head, name).post("/password", passwords.finish()))
+  _ = head.post("/instructors/{head.get("/instructors").text_at("items.0.id")}/make_head", "")
   student = enrolled(head, details(name))
   _ = (head.put("/ranks/40", `{"name": "Blue"}`), head.delete("/ranks/40"))
   _ = put_rule(head, 10, "classes >= 48")
