@@ -314,6 +314,7 @@ pub fn Record.merge(edit self, duplicate: Record) {
   }
 
   claim if succeeds { @classes.size <= 20_000 and @suspensions.size <= 500 }
+  claim if (old self).is_valid() { @is_valid() }
   claim if fails { identical(self, old self) }
   claim identical(self, Record { ..old self, classes: @classes, suspensions: @suspensions })
 
@@ -360,6 +361,12 @@ pub fn Record.merge(edit self, duplicate: Record) {
 
   add_all(edit @classes, missing)
   add_all(edit @suspensions, new_suspensions)
+  prove every id, suspension in @suspensions {
+    (old @suspensions).get(id) == some(suspension)
+      or any _, moved in duplicate.suspensions { moved == suspension }
+  }
+
+  prove if (old self).is_valid() { @follows_start_of(@student) }
 }
 
 fn Record.has_suspension(self, suspension: Suspension) -> Bool {
