@@ -1,5 +1,5 @@
 #!/usr/bin/env python3
-"""Runs the built server on a large school, compares its list with a plain day-by-day count, grades it and merges records."""
+"""Runs the built server on a large school, compares its list with a plain day-by-day count, grades it, merges records and hands over."""
 import csv, io, json, os, random, subprocess, time, urllib.error, urllib.request
 from concurrent.futures import ThreadPoolExecutor
 from datetime import date, timedelta
@@ -274,6 +274,40 @@ def check_long_rule(token):
         assert size < 300 * STUDENTS, size
 
 
+def check_birthdays(token):
+    """Under a limit at each age, every student who falls short is told what their next birthday changes."""
+    rule = " or ".join(f"age = {age} and classes >= {30000 + age}" for age in range(4, 32))
+    expect(200, "PUT", "/ranks/10/rule", {"rule": f"classes >= 30100 or ({rule})"}, token)
+    lines = [line for line in lines_by_id(token).values() if line["level"] == 10]
+    for line in lines:
+        age, classes = line["figures"]["age"], line["figures"]["classes"]
+        now, later = line["lacks"]
+        assert f"(has {classes} of {30000 + age})" in now and f"of {30000 + age})" not in later, line
+        assert later.startswith(f"from age {age + 1}: either "), line
+    assert lines
+
+
+def check_racing_handovers(login, token):
+    """The head names two heirs and disables one of them, all at once, and one enabled head is left."""
+    for name in ("ana", "ben"):
+        expect(201, "POST", "/instructors", {**login, "name": name}, token)
+    head, rng = login["name"], random.Random(4)
+    ids = {member["name"]: member["id"] for member in json.loads(call("GET", "/instructors", token=token)[1])["items"]}
+    for _ in range(10):
+        first, second = rng.sample([name for name in ids if name != head], 2)
+        sent = rng.sample([(first, "make_head"), (second, "make_head"), (first, "disable")], 3)
+        with ThreadPoolExecutor(3) as pool:
+            statuses = list(pool.map(lambda one: call("POST", f"/instructors/{ids[one[0]]}/{one[1]}", token=token)[0], sent))
+
+        assert set(statuses) <= {204, 403, 409}, statuses
+        [head] = [name for (name, verb), status in zip(sent, statuses) if (verb, status) == ("make_head", 204)]
+        token = json.loads(call("POST", "/login", {**login, "name": head})[1])["token"]
+        listed = json.loads(call("GET", "/instructors", token=token)[1])["items"]
+        assert [(member["name"], member["disabled"]) for member in listed if member["role"]] == [(head, False)], listed
+        if head != first:
+            assert call("POST", f"/instructors/{ids[first]}/enable", token=token)[0] == 204
+
+
 def check_full_record(student, token):
     path, day = f"/students/{student['id']}", str(student["started"])
     record = json.loads(expect(200, "GET", path, token=token))
@@ -304,9 +338,11 @@ def main():
         check_grading(students, token)
         check_racing_gradings(students, token)
         check_long_rule(token)
+        check_birthdays(token)
         check_full_record(students[0], token)
         check_largest_merge(token)
         check_racing_merges(token)
+        check_racing_handovers(login, token)
     finally:
         server.terminate()
         server.wait()
