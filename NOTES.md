@@ -69,7 +69,7 @@ None.
   choice leaves out the options that are out of reach, unless they all are. If one option is left, it's
   worded as plain needs, with no "either".
 - A limit below zero, as in `age < 0`, is worded as `false` is: "a rule that can be met". A choice always
-  leaves out an option that needs either, and is itself worded so if it has no other.
+  leaves out an option that needs one of those, and is itself worded that way if no option is left.
 - What a student would lack after their next birthday is the same as now if the same needs and options
   are only in another order, or repeated. An age in it is still given as today's, as in "(is 13)".
 - The list is in order of status, then rank from the lowest, then name, ignoring case and accents.
@@ -88,7 +88,8 @@ None.
 - `/healthz` says that the server is up, even if its database isn't.
 - A rule has no limit on its parts beyond its size. But each part that a student misses is spelled out
   for them, so beware of a very large one. With 20,000 students, 125 parts like `classes > 999` joined
-  by `and` are saved, and the list then fails with 507 until they're replaced. With 50 it works.
+  by `and` are saved, and the list then fails with 507 until they're replaced. With 50 it works. A
+  student who is told what their next birthday changes has those parts spelled out twice.
 - Sizes: dates are in the years 1900 to 2999, and levels are 0 to 1,000. A rule has up to 2,000 bytes,
   and its numbers are 0 to 1,000,000. A record has up to 20,000 classes and 500 suspensions. The
   margins for being close go up to 1,000 classes and 3,660 days.

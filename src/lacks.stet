@@ -17,7 +17,9 @@ pub fn unmet(condition: Condition, figures: Figures) -> Condition? {
     :at_least(figure, bound) => if figures.get(figure) >= bound { none } else { condition }
     :at_most(figure, bound) => {
       if figures.get(figure) <= bound { return none }
-      if bound < 0 { Condition.any_of([]) } else { condition }  // The first is how `false` is held.
+
+      // Nobody can meet a limit below zero, so it's a choice with no options, as `false` is.
+      if bound < 0 { Condition.any_of([]) } else { condition }
     }
     :all_of(parts) => {
       left = unmet_parts(parts, figures)
@@ -201,8 +203,7 @@ fn has_age_limit(condition: Condition, age: Int) -> Bool {
   }
 }
 
-// Returns a key for each need, such that it makes no difference to reorder or repeat a rule's
-// parts.
+// Returns keys for the needs, which stay the same if a rule's parts are reordered or repeated.
 fn unordered(lacking: Condition) -> List<Text> {
   match lacking {
     :all_of(parts) => distinct(parts.flat_map(unordered))
@@ -327,7 +328,7 @@ proof fn still_met(condition: Condition, now: Figures, later: Figures) {
   claim if is_met(condition, now) and stays_met(condition, now, later) { is_met(condition, later) }
 }
 
-// What's lacking is only open if it's so by lower limits alone, and those are open to anyone.
+// Each upper limit in what's lacking has been passed, so a way that's open needs none of them.
 proof fn open_to_anyone(lacking: Condition, now: Figures) {
   about is_out_of_reach(lacking, now)
   claim if is_lacking(lacking, now) and not is_out_of_reach(lacking, now) {
@@ -335,7 +336,7 @@ proof fn open_to_anyone(lacking: Condition, now: Figures) {
   }
 }
 
-// It then names no upper limit, so all of it was lacking earlier too.
+// With no dead option either, only lower limits are left, and those were missed earlier too.
 proof fn lacked_all_along(lacking: Condition, earlier: Figures, now: Figures) {
   require now.is_no_lower_than(earlier)
   claim if is_lacking(lacking, now)
