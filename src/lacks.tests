@@ -1,8 +1,8 @@
 import error
 import random
-import time { Date }
-import ./record { Record, Student }
+import ./record { Record }
 import ./rule
+import ./samples { date, kim_details }
 import ./standing { default_margin }
 import ./verdict { Verdict }
 
@@ -226,12 +226,10 @@ test "the options that are left out make no difference to who is close" (seed: u
   }
 }
 
-fn january(year: Int, day: Int) -> Date { Date.of(year, 1, day) else panic("not a date") }
-
 // Judges a student of this age who has no classes, and started two days ago.
 fn judged(parsed: rule.Rule, age: Int) -> Verdict {
-  (born_on, started_on, day) = (january(2026 - age, 1), january(2026, 2), january(2026, 4))
-  record = Record { student: Student { name: "Kim", born_on, started_on, first_level: 10 } }
+  record = Record { student: kim_details(date("2026-01-02"), born_on: date("{2026 - age}-01-01")) }
+  day = date("2026-01-04")
   verdict.judge(record, Map.of_pairs([(10, parsed)]), day, default_margin) else panic("not started")
 }
 

@@ -4,8 +4,8 @@
 import csv
 import keys
 import random
-import time { Date }
 import server/scenarios { Reply, TestClient, kill, start }
+import ./samples { date }
 import ./school {
   attend, details, enrolled, flunks, graded, id_of, is_refused, merged, open_school, passes,
   promoted, put_rule, rows_at, school_keys, span, suspended, with_server,
@@ -62,8 +62,6 @@ fn Pupil.makes_sense(self) -> Bool {
     and @results.all(sat => sat.day >= @started)
     and @results.all(sat => not sat.passed or @promotions.any(rank => rank.day == sat.day))
 }
-
-fn date(text: Str) -> Date { Date.parse(text) else panic("not a date") }
 
 // Lives through the days one at a time, and returns the student's row of the sheet, from its name
 // to its age, and then its last failure. Being close is turned off. White's rule is `classes >= 1`,

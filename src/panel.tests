@@ -1,10 +1,7 @@
-import time { Date }
 import server/row_ids { Id }
 import ./ranks { Ranks }
-import ./record { Student }
+import ./samples { kim_details, march }
 import ./suspension { Suspension }
-
-fn march(day: Int) -> Day { Date.of(2026, 3, day) else panic("not a date") }
 
 // Only White has a rule.
 fn three_ranks() -> Ladder {
@@ -17,11 +14,7 @@ fn three_ranks() -> Ladder {
 
 // Kim starts on March 2, fails on the 4th, is suspended on the 10th, and is Green from the 20th.
 fn kim() -> Record {
-  born_on = Date { year: 2010, month: 5, day: 1 }
-  var kim = Record {
-    student: Student { name: "Kim", born_on, started_on: march(2), first_level: 10 },
-  }
-
+  var kim = Record { student: kim_details(march(2)) }
   kim.grade(1, Result { day: march(4) })
   kim.suspend(Suspension { first_day: march(10), last_day: march(10) })
   kim.promote(Promotion { day: march(20), level: 30 })

@@ -1,15 +1,9 @@
 // Merging records in memory.
-import time { Date }
-
-fn march(day: Int) -> Day { Date.of(2026, 3, day) else panic("not a date") }
+import ./samples { kim_details, march }
 
 // The classes are all on March 5, this many minutes after 18:00.
 fn with_classes(minutes: [Int]) -> Record {
-  born_on = Date { year: 2010, month: 5, day: 1 }
-  var record = Record {
-    student: Student { name: "Kim", born_on, started_on: march(2), first_level: 10 },
-  }
-
+  var record = Record { student: kim_details(march(2)) }
   for id, minute in minutes {
     starts_at = TimeOfDay.from_ms_since_midnight((18 * 60 + minute) * 60_000)
     record.classes[id + 1] = Class { day: march(5), starts_at }
@@ -18,29 +12,30 @@ fn with_classes(minutes: [Int]) -> Record {
   record
 }
 
-fn merged(own: [Int], offered: [Int]) -> List<Int> {
+// Merges two such records, and returns the minutes of the classes that the student is left with.
+fn minutes_kept(own: [Int], offered: [Int]) -> List<Int> {
   var record = with_classes(own)
   record.merge(with_classes(offered))
   record.classes.map((_, class) => class.starts_at.ms_since_midnight() / 60_000 - 18 * 60)
 }
 
 test "a class that's in both records is kept once, as the student has it" {
-  expect merged([0], [each(-29, -1, 0, 1, 29)]) == [0]
-  expect merged([0], [30, -30]) == [0, -30, 30]
-  expect merged([0, 30], [5, 35, 65]) == [0, 30, 65]
-  expect merged([-15, 15], [0]) == [-15, 15]
+  expect minutes_kept([0], [each(-29, -1, 0, 1, 29)]) == [0]
+  expect minutes_kept([0], [30, -30]) == [0, -30, 30]
+  expect minutes_kept([0, 30], [5, 35, 65]) == [0, 30, 65]
+  expect minutes_kept([-15, 15], [0]) == [-15, 15]
 }
 
 test "a merge is refused if one entry would have to stand for two classes" {
-  expect merged([0], [-15, 15]) fails Refusal.unclear_classes
-  expect merged([-120, 0], [-29, 29]) fails Refusal.unclear_classes
-  expect merged([0, 30], [-15, 15]) == [0, 30]
+  expect minutes_kept([0], [-15, 15]) fails Refusal.unclear_classes
+  expect minutes_kept([-120, 0], [-29, 29]) fails Refusal.unclear_classes
+  expect minutes_kept([0, 30], [-15, 15]) == [0, 30]
 }
 
 test "entries that an earlier version saved too close together block no merge" {
-  expect merged([0, 1], [60]) == [0, 1, 60]
-  expect merged([0], [1, 2]) == [0]
-  expect merged([], [20, 40, 0]) == [0, 40]
+  expect minutes_kept([0, 1], [60]) == [0, 1, 60]
+  expect minutes_kept([0], [1, 2]) == [0]
+  expect minutes_kept([], [20, 40, 0]) == [0, 40]
 }
 
 // Tries every selection of the entries.
@@ -64,9 +59,9 @@ test "a merge is refused only where adding the classes by hand would lose one" (
   }
 
   if most_classes(by_hand) == most_classes(own + offered) {
-    expect merged(own, offered) == by_hand
+    expect minutes_kept(own, offered) == by_hand
   } else {
-    expect merged(own, offered) fails Refusal.unclear_classes
+    expect minutes_kept(own, offered) fails Refusal.unclear_classes
   }
 }
 
@@ -107,7 +102,7 @@ test "of the reasons to refuse a merge, the first gives the reply" {
   duplicate.suspend(Suspension { first_day: march(21) })
   expect kim.merge(duplicate) fails Refusal.record_full
 
-  duplicate.correct(Student { ..copy kim.student, started_on: march(1) })
+  duplicate.correct(kim_details(march(1)))
   duplicate.suspend(Suspension { first_day: march(1), last_day: march(2) })
   expect kim.merge(duplicate) fails Refusal.before_start
 

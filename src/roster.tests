@@ -5,23 +5,13 @@ import time { TimeOfDay }
 import server/db { Schema }
 import server/test_db
 import ./database
+import ./samples { kim_details, march }
 
 with fake_net.Network = test_db.network(),
   Net = fake_net.FakeNet {},
   test_db.TestDb = test_db.new(database.Migrations.steps, existing: [])
 
 type Change = promote | suspend | extend_suspension | attend | attend_a_minute_later | start_later
-
-fn march(day: Int) -> Day { Date.of(2026, 3, day) else panic("not a date") }
-
-fn kim(started_on: Day) -> Student {
-  Student {
-    name: "Kim",
-    born_on: Date { year: 2010, month: 5, day: 1 },
-    started_on,
-    first_level: 10,
-  }
-}
 
 fn Record.apply(edit self, change: Change) {
   match change {
@@ -32,7 +22,7 @@ fn Record.apply(edit self, change: Change) {
     :attend => @attend(Class { day: march(5), starts_at: TimeOfDay.from_ms_since_midnight(0) })
     :attend_a_minute_later =>
       @attend(Class { day: march(5), starts_at: TimeOfDay.from_ms_since_midnight(60_000) })
-    :start_later => @correct(kim(march(6)))
+    :start_later => @correct(kim_details(march(6)))
   }
 }
 
@@ -48,7 +38,7 @@ test "of two changes that clash, one is saved and the other refused, in any orde
   test_db.connect(connection => with db.Pool = db.new_pool(), db.Db = connection {
     id = db.transaction(tx => {
       _ = tx.execute("insert into rank (level, name) values (10, 'White'), (20, 'Yellow')")
-      add(edit tx, kim(march(1)))
+      add(edit tx, kim_details(march(1)))
     })
 
     before = db.transaction(tx => update(edit tx, id, record => record.suspend(Suspension {
@@ -74,7 +64,7 @@ test "a pass keeps its promotion until its grading is undone, and a failure bloc
     (first, second) = db.transaction(tx => {
       _ = tx.execute("insert into rank (level, name) values (10, 'White'), (20, 'Yellow')")
       _ = tx.execute("insert into grading (id, day) values (1, '2026-03-05')")
-      (add(edit tx, kim(march(1))), add(edit tx, kim(march(1))))
+      (add(edit tx, kim_details(march(1))), add(edit tx, kim_details(march(1))))
     })
 
     (pass, failure) = (Result { day: march(5), new_level: 20 }, Result { day: march(5) })
@@ -89,8 +79,8 @@ test "a pass keeps its promotion until its grading is undone, and a failure bloc
 
     var failed = db.transaction(tx => load(edit tx, second))
     failed.remove_promotion(failed.promotions.keys()[0])
-    expect failed.correct(kim(march(6))) fails Refusal.before_start
-    failed.correct(kim(march(5)))
+    expect failed.correct(kim_details(march(6))) fails Refusal.before_start
+    failed.correct(kim_details(march(5)))
 
     // The single promotion on the day of the failure stays.
     db.transaction(tx => remove_results(edit tx, 1))

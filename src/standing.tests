@@ -1,18 +1,9 @@
 import time { TimeOfDay }
-import ./record { Class, Student }
+import ./samples { date, kim_details }
 import ./suspension { Suspension }
 
-fn date(text: Str) -> Day { Date.parse(text) else panic("not a date") }
-
 fn new_record(started_on: Str, born_on: Str = "2010-05-01") -> Record {
-  Record {
-    student: Student {
-      name: "Kim",
-      born_on: date(born_on),
-      started_on: date(started_on),
-      first_level: 10,
-    },
-  }
+  Record { student: kim_details(date(started_on), date(born_on)) }
 }
 
 fn Record.figures_on(self, day: Str) -> Figures {
