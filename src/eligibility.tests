@@ -1,22 +1,13 @@
 import csv
 import keys
-import server/scenarios { TestClient, kill, start }
+import server/scenarios { kill, start }
 import ./school {
-  attend, details, enrolled, flunks, graded, open_school, promoted, put_rule, school_keys, span,
-  suspended, with_server,
+  attend, details, enrolled, flunks, graded, listed, open_school, promoted, put_rule, school_keys,
+  span, suspended, with_server,
 }
 
 with scenarios
 with keys.Keys, KeyChecks = school_keys()
-
-// Returns each line as "name rank status".
-fn summary(client: TestClient, query: Str) -> List<Text> {
-  listed = client.get("/eligibility?{query}")
-  expect listed.status() == 200
-  List.filled_by(listed.int_at("students.size"), i => {
-    ["name", "rank", "status"].map(field => listed.text_at("students.{i}.{field}")).join(" ")
-  })
-}
 
 test "overlapping suspensions put eligibility off by just the days that they cover" {
   with_server(() => {
@@ -24,18 +15,18 @@ test "overlapping suspensions put eligibility off by just the days that they cov
     _ = put_rule(head, 10, "classes >= 2 and months_in_grade >= 6 and age >= 12")
     kim = enrolled(head, details("Kim"))
     for day in ["2026-01-01", "2026-04-01"] { _ = attend(head, kim, day) }
-    expect summary(head, "date=2026-07-01") == ["Kim White eligible"]
+    expect listed(head, "date=2026-07-01") == ["Kim|White|eligible"]
 
     _ = suspended(head, kim, "2026-02-01", "2026-03-10")
     _ = suspended(head, kim, "2026-03-01", "2026-03-22")
     kill()
     start([])
-    expect summary(head, "date=2026-07-01") == ["Kim White not_yet"]
-    expect summary(head, "date=2026-08-20") == ["Kim White eligible"]
+    expect listed(head, "date=2026-07-01") == ["Kim|White|not_yet"]
+    expect listed(head, "date=2026-08-20") == ["Kim|White|eligible"]
 
-    listed = head.get("/eligibility?date=2026-08-19")
-    expect listed.int_at("students.0.figures.days_in_grade") == 180
-    expect listed.json_at("students.0.lacks") == `["1 more month in grade (has 5 of 6)"]`
+    reply = head.get("/eligibility?date=2026-08-19")
+    expect reply.int_at("students.0.figures.days_in_grade") == 180
+    expect reply.json_at("students.0.lacks") == `["1 more month in grade (has 5 of 6)"]`
   })
 }
 
@@ -50,9 +41,9 @@ test "a promotion starts the student again under the next rank's rule" {
     for day in ["2026-02-01", "2026-06-01", "2026-08-30"] { _ = attend(head, kim, day) }
     promotion = promoted(head, kim, "2026-06-01", 20).int_at("id")
 
-    expect summary(head, "date=2025-12-31").is_empty()
-    expect summary(head, "date=2026-05-31") == ["Kim White eligible"]
-    expect summary(head, "date=2026-08-30") == ["Kim Yellow eligible"]
+    expect listed(head, "date=2025-12-31").is_empty()
+    expect listed(head, "date=2026-05-31") == ["Kim|White|eligible"]
+    expect listed(head, "date=2026-08-30") == ["Kim|Yellow|eligible"]
     expect head.get("/eligibility?date=2026-06-01").json_at("students.0.lacks")
       == `["1 more class (has 0 of 1)","90 more days in grade (has 0 of 90)"]`
 
@@ -65,11 +56,11 @@ test "the list follows the rule that's saved now, and marks a student who is sus
   with_server(() => {
     head = open_school()
     _ = suspended(head, enrolled(head, details("Kim")), "2026-06-01")
-    expect summary(head, "date=2026-07-01") == ["Kim White no_rule"]
+    expect listed(head, "date=2026-07-01") == ["Kim|White|no_rule"]
     _ = put_rule(head, 10, "age >= 21")
-    expect summary(head, "date=2026-07-01") == ["Kim White not_yet"]
+    expect listed(head, "date=2026-07-01") == ["Kim|White|not_yet"]
     _ = put_rule(head, 10, "age >= 16")
-    expect summary(head, "date=2026-07-01") == ["Kim White eligible"]
+    expect listed(head, "date=2026-07-01") == ["Kim|White|eligible"]
     expect head.get("/eligibility?date=2026-07-01").json_at("students.0.suspended") == "true"
     expect head.get("/eligibility?date=2026-05-31").json_at("students.0.suspended") == "false"
   })
@@ -89,9 +80,9 @@ test "the list is in order of status, rank and name" {
       _ = enrolled(head, student)
     }
 
-    expect summary(head, "date=2026-07-01") == [
-      "di White eligible", "Eve White eligible", "Cy Yellow eligible", "Bo White not_yet",
-      "Al Green no_rule",
+    expect listed(head, "date=2026-07-01") == [
+      "di|White|eligible", "Eve|White|eligible", "Cy|Yellow|eligible", "Bo|White|not_yet",
+      "Al|Green|no_rule",
     ]
   })
 }
@@ -101,7 +92,7 @@ test "a name with an accent is listed under its letter" {
     head = open_school()
     names = ["Álvaro", "Bo", "Émile", "Emma", "Łukasz", "Øyvind", "Renée", "Reno", "Zoe"]
     for name in reverse names { _ = enrolled(head, details(name)) }
-    expect summary(head, "date=2026-07-01") == names.map(name => "{name} White no_rule")
+    expect listed(head, "date=2026-07-01") == names.map(name => "{name}|White|no_rule")
   })
 }
 
@@ -137,7 +128,7 @@ test "a student is close if 5 more classes and 30 more days would make up all th
       ("classes >= 1", "date=2999-12-31&close_days=3660", "close"),
     ] {
       _ = put_rule(head, 10, text)
-      expect summary(head, query) == ["Kim White {status}"]
+      expect listed(head, query) == ["Kim|White|{status}"]
     }
 
     expect head.get("/eligibility?date=2026-06-01&close_days=-1").status() == 400
@@ -150,19 +141,19 @@ test "a student isn't close on days that they'll spend suspended" {
     _ = put_rule(head, 10, "days_in_grade >= 180")
     kim = enrolled(head, details("Kim", born_on: "2012-05-01"))
     path = "{kim}/suspensions/{suspended(head, kim, "2026-06-20").int_at("id")}"
-    expect summary(head, "date=2026-12-01") == ["Kim White not_yet"]
+    expect listed(head, "date=2026-12-01") == ["Kim|White|not_yet"]
     expect head.get("/eligibility?date=2026-12-01").json_at("students.0.lacks")
       == `["10 more days in grade (has 170 of 180)"]`
     for (last_day, status) in [("2026-12-21", "not_yet"), ("2026-12-20", "close")] {
       _ = head.put(path, span("2026-06-20", last_day))
-      expect summary(head, "date=2026-12-01") == ["Kim White {status}"]
+      expect listed(head, "date=2026-12-01") == ["Kim|White|{status}"]
     }
 
     // A suspension that's still to come counts too.
     _ = head.put(path, span("2026-06-25", "2026-07-31"))
-    expect summary(head, "date=2026-06-20") == ["Kim White not_yet"]
-    expect summary(head, "date=2026-06-20&close_days=46") == ["Kim White not_yet"]
-    expect summary(head, "date=2026-06-20&close_days=47") == ["Kim White close"]
+    expect listed(head, "date=2026-06-20") == ["Kim|White|not_yet"]
+    expect listed(head, "date=2026-06-20&close_days=46") == ["Kim|White|not_yet"]
+    expect listed(head, "date=2026-06-20&close_days=47") == ["Kim|White|close"]
   })
 }
 
@@ -180,7 +171,7 @@ test "a suspension stops the margin's months, but not its classes or a birthday"
       ("classes >= 5 and age >= 12", "date=2026-06-01", "close"),
     ] {
       _ = put_rule(head, 10, text)
-      expect summary(head, query) == ["Kim White {status}"]
+      expect listed(head, query) == ["Kim|White|{status}"]
     }
   })
 }
@@ -219,9 +210,9 @@ fn expect_kim(cases: [(Str, Str, Str)]) {
     _ = enrolled(head, details("Kim", born_on: "2012-05-01"))
     for (text, status, lacks) in cases {
       expect put_rule(head, 10, text).status() == 200
-      listed = head.get("/eligibility?date=2026-04-25")
-      expect listed.text_at("students.0.status") == status
-      expect listed.json_at("students.0.lacks") == lacks
+      reply = head.get("/eligibility?date=2026-04-25")
+      expect reply.text_at("students.0.status") == status
+      expect reply.json_at("students.0.lacks") == lacks
     }
   })
 }
@@ -270,7 +261,7 @@ test "the list, the sheet and a saved result say what a birthday changes" {
     _ = put_rule(head, 10, "classes >= 60 or (classes >= 48 and age <= 13)")
     (now, later) = ("48 more classes (has 0 of 48)", "60 more classes (has 0 of 60)")
     lacks = "[\"{now}\",\"from age 14: {later}\"]"
-    expect summary(head, "date=2026-04-25") == ["Kim White not_yet"]
+    expect listed(head, "date=2026-04-25") == ["Kim|White|not_yet"]
     expect head.get("/eligibility?date=2026-04-25").json_at("students.0.lacks") == lacks
     expect csv.rows(head.get("/eligibility.csv?date=2026-04-25").body, ',')[1][10]
       == "{now}; from age 14: {later}"
@@ -312,7 +303,7 @@ test "the panel's sheet has the list's lines, and a name can't run as a formula"
     kim = enrolled(head, details("Kim, \"Zoë\""))
     _ = (attend(head, kim, "2026-02-01"), suspended(head, kim, "2026-06-21"))
     _ = enrolled(head, details("=1+1", born_on: "2014-07-02"))
-    expect summary(head, "date=2026-07-01") == ["Kim, \"Zoë\" White eligible", "=1+1 White close"]
+    expect listed(head, "date=2026-07-01") == ["Kim, \"Zoë\"|White|eligible", "=1+1|White|close"]
     expect head.get("/eligibility?date=2026-07-01").json_at("students.0.last_failed") == "null"
 
     sheet = head.get("/eligibility.csv?date=2026-07-01")

@@ -5,8 +5,8 @@ import server/db
 import server/scenarios { Reply, TestClient, kill, start }
 import server/test_db
 import ./school {
-  attend, details, enrolled, flunks, graded, hire, id_of, is_refused, open_school, passes, promoted,
-  put_rule, rows_at, school_keys, suspended, with_server,
+  attend, details, enrolled, flunks, graded, hire, id_of, is_refused, listed, open_school, passes,
+  promoted, put_rule, rows_at, school_keys, suspended, with_server,
 }
 
 with scenarios
@@ -49,10 +49,6 @@ fn Club.change_everything(self) {
   expect replies.map(reply => reply.status()) == [200, 200, 204, 204, 201]
 }
 
-fn Club.listed(self, day: Str, fields: [Str]) -> List<Text> {
-  rows_at(@head.get("/eligibility?date={day}"), "students", fields)
-}
-
 fn Club.gradings(self) -> List<Text> {
   rows_at(@head.get("/gradings"), "items", ["day", "passed", "failed"])
 }
@@ -78,13 +74,13 @@ test "a pass promotes, and a failure only shows on the next list" {
     _ = club.grade_in_april()
     expect club.gradings() == ["2026-04-25|2|1"]
     fields = ["name", "rank", "status", "figures.classes", "figures.days_in_grade", "last_failed"]
-    expect club.listed("2026-04-26", fields) == [
+    expect listed(club.head, "date=2026-04-26", fields) == [
       "Lee|White|eligible|2|115|2026-04-25", "Ada|White|close|0|115|null",
       "Ned|White|close|0|115|null", "Kim|Yellow|no_rule|0|1|null", "Max|Orange|no_rule|0|1|null",
     ]
     expect club.head.get("/eligibility.csv?date=2026-04-26")
       .contains("2,Lee,White,eligible,no,2026-01-01,2,115,3,13,,2026-04-25\r\n")
-    expect club.listed("2026-04-24", ["name", "last_failed"]).has("Lee|null")
+    expect listed(club.head, "date=2026-04-24", ["name", "last_failed"]).has("Lee|null")
   })
 }
 
@@ -241,7 +237,7 @@ test "undoing a grading removes its results and its promotions, and no others" {
     expect club.gradings().is_empty() and head.get(club.lee).int_at("results.size") == 0
     expect head.get(club.max).int_at("promotions.size") == 0
     expect rows_at(head.get(club.kim), "promotions", ["day"]) == ["2026-09-01"]
-    expect club.listed("2026-04-26", ["rank", "since", "last_failed"])
+    expect listed(club.head, "date=2026-04-26", ["rank", "since", "last_failed"])
       == List.filled(5, "White|2026-01-01|null")
   })
 }
@@ -296,8 +292,8 @@ test "of two copies of a grading that are sent at once, one is saved" {
     later = details("Ned", born_on: "2012-05-01", started_on: "2026-06-02")
     expect is_refused(head.put(ned, later), 409, "before_start")
     expect promoted(head, ned, "2026-06-10", 20).status() == 201
-    expect club.listed("2026-06-09", ["name", "last_failed"]).has("Ned|2026-06-01")
-    expect club.listed("2026-06-10", ["name", "last_failed"]).has("Ned|null")
+    expect listed(club.head, "date=2026-06-09", ["name", "last_failed"]).has("Ned|2026-06-01")
+    expect listed(club.head, "date=2026-06-10", ["name", "last_failed"]).has("Ned|null")
     expect head.delete(ned).status() == 204
     expect club.gradings() == ["2026-06-01|0|0", "2026-04-25|2|1"]
   })
@@ -350,7 +346,8 @@ test "a grading is undone once, and whole, if that's asked for twice at once" {
     path = club.grade_in_april()
     statuses = simulate(only: [], () => tasks.map_index(2, _ => club.head.delete(path).status()))
     expect statuses.sorted() == [204, 404]
-    expect club.listed("2026-04-26", ["rank", "last_failed"]) == List.filled(5, "White|null")
+    expect listed(club.head, "date=2026-04-26", ["rank", "last_failed"])
+      == List.filled(5, "White|null")
   })
 }
 

@@ -4,8 +4,8 @@ import keys
 import tasks
 import server/scenarios { Reply, TestClient }
 import ./school {
-  attend, details, enrolled, flunks, graded, hire, id_of, is_refused, merged, open_school, promoted,
-  put_rule, rows_at, school_keys, span, suspended, with_server,
+  attend, details, enrolled, flunks, graded, hire, id_of, is_refused, listed, merged, open_school,
+  promoted, put_rule, rows_at, school_keys, span, suspended, with_server,
 }
 
 with scenarios
@@ -41,10 +41,6 @@ fn suspensions(head: TestClient, path: Str) -> List<Text> {
   rows_at(head.get(path), "suspensions", ["first_day", "last_day"])
 }
 
-fn listed(head: TestClient, day: Str, fields: [Str]) -> List<Text> {
-  rows_at(head.get("/eligibility?date={day}"), "students", fields)
-}
-
 // Expects the merge to get 409 with this code, and to leave both records as they were.
 fn expect_refusal(head: TestClient, kept: Str, duplicate: Str, code: Str) {
   before = (head.get(kept).body, head.get(duplicate).body)
@@ -57,7 +53,7 @@ test "a student who was close on two lines is eligible on one" {
     kim = student(head, "Kim", ["2026-01-05", "2026-02-09"])
     twin = student(head, "Kimberly", ["2026-01-12", "2026-02-02"], "2026-01-10", "2012-01-05")
     _ = suspended(head, twin, "2026-03-01", "2026-03-10")
-    expect listed(head, "2026-04-25", ["name", "status"]) == ["Kim|close", "Kimberly|close"]
+    expect listed(head, "date=2026-04-25", ["name", "status"]) == ["Kim|close", "Kimberly|close"]
 
     expect merged(head, kim, twin).status() == 204 and head.get(twin).status() == 404
     shown = head.get(kim)
@@ -67,7 +63,7 @@ test "a student who was close on two lines is eligible on one" {
     expect class_days(head, kim) == ["2026-01-05", "2026-01-12", "2026-02-02", "2026-02-09"]
     expect suspensions(head, kim) == ["2026-03-01|2026-03-10"]
 
-    expect listed(head, "2026-04-25", [
+    expect listed(head, "date=2026-04-25", [
       "name", "status", "figures.classes", "figures.days_in_grade", "figures.months_in_grade",
       "figures.age",
     ]) == ["Kim|eligible|4|104|3|13"]
@@ -83,10 +79,10 @@ test "what's moved counts at the rank that the student held on its day" {
     _ = (promoted(head, lee, "2026-03-01", 20), suspended(head, twin, "2026-04-20"))
     expect merged(head, lee, twin).status() == 204
     expect suspensions(head, lee) == ["2026-04-20|null"]
-    expect listed(head, "2026-04-25", [
+    expect listed(head, "date=2026-04-25", [
       "rank", "since", "suspended", "figures.classes", "figures.days_in_grade",
     ]) == ["Yellow|2026-03-01|true|1|50"]
-    expect listed(head, "2026-02-28", ["rank", "figures.classes"]) == ["White|1"]
+    expect listed(head, "date=2026-02-28", ["rank", "figures.classes"]) == ["White|1"]
   })
 }
 
@@ -111,7 +107,7 @@ test "a record with a promotion or a result can be kept, but can't be the duplic
     for duplicate in [ada, lee] { expect_refusal(head, twin, duplicate, "has_history") }
 
     expect merged(head, ada, twin).status() == 204
-    expect listed(head, "2026-04-26", ["name", "figures.classes", "last_failed"])
+    expect listed(head, "date=2026-04-26", ["name", "figures.classes", "last_failed"])
       == ["Ada|1|2026-04-25", "Lee|0|null"]
     expect head.get(grading).body == seen
   })
@@ -168,13 +164,13 @@ test "a suspension that's in both records only has to be ended once" {
     expect rows_at(head.get(kim), "suspensions", ["id"]) == ["{own}"]
 
     expect head.put("{kim}/suspensions/{own}", span("2026-03-01", "2026-03-10")).status() == 204
-    expect listed(head, "2026-04-25", ["suspended", "figures.days_in_grade"]) == ["false|104"]
+    expect listed(head, "date=2026-04-25", ["suspended", "figures.days_in_grade"]) == ["false|104"]
 
     third = student(head, "Kim", [])
     _ = suspended(head, third, "2026-03-01", "2026-03-12")
     expect merged(head, kim, third).status() == 204
     expect suspensions(head, kim) == ["2026-03-01|2026-03-10", "2026-03-01|2026-03-12"]
-    expect listed(head, "2026-04-25", ["suspended", "figures.days_in_grade"]) == ["false|102"]
+    expect listed(head, "date=2026-04-25", ["suspended", "figures.days_in_grade"]) == ["false|102"]
   })
 }
 

@@ -7,7 +7,7 @@ import random
 import server/scenarios { Reply, TestClient, kill, start }
 import ./samples { date }
 import ./school {
-  attend, details, enrolled, flunks, graded, id_of, is_refused, merged, open_school, passes,
+  attend, details, enrolled, flunks, graded, id_of, is_refused, listed, merged, open_school, passes,
   promoted, put_rule, rows_at, school_keys, span, suspended, with_server,
 }
 
@@ -310,11 +310,11 @@ fn check_list_and_sheet(head: TestClient, pupils: [Pupil], grading: Str) {
   expect sheet.map(cells => "{cells[1..10].join("|")}|{cells[11]}").sorted()
     == pupils.filter(pupil => pupil.started <= grading).map(pupil => pupil.row_on(grading))
 
-  listed = rows_at(head.get("/eligibility?{query}"), "students", [
+  lines = listed(head, query, [
     "id", "name", "rank", "status", "suspended", "since", "figures.classes",
     "figures.days_in_grade", "figures.months_in_grade", "figures.age", "last_failed",
   ])
-  expect listed.map(row => row.replace("true", "yes").replace("false", "no").replace("null", ""))
+  expect lines.map(row => row.replace("true", "yes").replace("false", "no").replace("null", ""))
     == sheet.map(cells => "{cells[..10].join("|")}|{cells[11]}")
 }
 

@@ -120,6 +120,23 @@ pub fn is_refused(reply: Reply, status: Int, code: Str) -> Bool {
 // Returns the fields of each item of a list in the reply, joined by `|`.
 pub fn rows_at(reply: Reply, list: Str, fields: [Str]) -> List<Text> {
   List.filled_by(reply.int_at("{list}.size"), i => {
-    fields.map(field => copy reply.json_at("{list}.{i}.{field}").trim_chars("\"")).join("|")
+    fields.map(field => value_at(reply, "{list}.{i}.{field}")).join("|")
   })
+}
+
+// Returns a string's text, or any other value's JSON.
+fn value_at(reply: Reply, path: Str) -> Text {
+  value = reply.json_at(path)
+  if value.starts_with("\"") { reply.text_at(path) } else { value }
+}
+
+// Returns these fields of each line of the eligibility list, joined by `|`.
+pub fn listed(
+  client: TestClient,
+  query: Str,
+  fields: [Str] = ["name", "rank", "status"],
+) -> List<Text> {
+  reply = client.get("/eligibility?{query}")
+  expect reply.status() == 200
+  rows_at(reply, "students", fields)
 }
