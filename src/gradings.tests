@@ -1,12 +1,9 @@
 import csv
 import keys
-import tasks
-import server/db
 import server/scenarios { Reply, TestClient, kill, start }
-import server/test_db
 import ./school {
   attend, details, enrolled, flunks, graded, hire, id_of, is_refused, listed, open_school, passes,
-  promoted, put_rule, rows_at, school_keys, suspended, with_server,
+  promoted, put_rule, race, rows_at, run_sql, school_keys, statuses_of, suspended, with_server,
 }
 
 with scenarios
@@ -46,7 +43,7 @@ fn Club.change_everything(self) {
     @head.delete("{@kim}/classes/{@head.get(@kim).int_at("classes.0.id")}"),
     suspended(@head, @kim, "2026-02-01", "2026-02-10"),
   ]
-  expect replies.map(reply => reply.status()) == [200, 200, 204, 204, 201]
+  expect statuses_of(replies) == [200, 200, 204, 204, 201]
 }
 
 fn Club.gradings(self) -> List<Text> {
@@ -284,9 +281,11 @@ test "of two copies of a grading that are sent at once, one is saved" {
     club = open_club()
     (head, ned) = (club.head, club.ned)
     _ = club.grade_in_april()
-    replies = simulate(only: [], () => tasks.map_index(2, _ => graded(head, "2026-06-01", [
-      flunks(ned),
-    ]))).sorted_by(reply => reply.status())
+    results = [flunks(ned)]
+    replies = race(
+      () => graded(head, "2026-06-01", results),
+      () => graded(head, "2026-06-01", results),
+    ).sorted_by(reply => reply.status())
     expect replies[0].status() == 201 and refusals(replies[1]) == ["5|already_graded"]
 
     later = details("Ned", born_on: "2012-05-01", started_on: "2026-06-02")
@@ -318,10 +317,8 @@ test "a grading that races a change which clashes with it is saved whole or not 
   with_server(() => {
     club = open_club()
     results = [passes(club.kim, 20), passes(club.ned, 20, "Ready")]
-    statuses = simulate(only: [], () => tasks.map_index(2, i => {
-      (if i == 0 { graded(club.head, "2026-04-25", results) } else { club.send(rival) }).status()
-    }))
-
+    statuses =
+      statuses_of(race(() => graded(club.head, "2026-04-25", results), () => club.send(rival)))
     expect statuses[0] is 201 | 409
     is_saved = statuses[0] == 201
     expect statuses[1] == match rival {
@@ -344,18 +341,15 @@ test "a grading is undone once, and whole, if that's asked for twice at once" {
   with_server(() => {
     club = open_club()
     path = club.grade_in_april()
-    statuses = simulate(only: [], () => tasks.map_index(2, _ => club.head.delete(path).status()))
-    expect statuses.sorted() == [204, 404]
+    replies = race(() => club.head.delete(path), () => club.head.delete(path))
+    expect statuses_of(replies).sorted() == [204, 404]
     expect listed(club.head, "date=2026-04-26", ["rank", "last_failed"])
       == List.filled(5, "White|null")
   })
 }
 
 fn refusal_of(statement: Sql) -> Text {
-  with db.Pool = db.new_pool(), db.Db = test_db.of_scene() {
-    _ = db.execute(db.unchecked(statement)) catch e { return e.operator_message() }
-  }
-
+  run_sql(statement) catch e { return e.operator_message() }
   ""
 }
 

@@ -1,6 +1,5 @@
 import keys
 import random
-import tasks
 import server/db { Schema }
 import server/scenarios { TestClient, move_clock, run_command, start, start_command, wait }
 import server/test_db
@@ -8,7 +7,7 @@ import ./database
 import ./main
 import ./school {
   attend, credentials, details, enrolled, hire, is_refused, open_school, password_of, put_rule,
-  school_keys, signed_in, try_login, with_server,
+  race, run_sql, school_keys, signed_in, try_login, with_server,
 }
 
 with scenarios
@@ -148,10 +147,7 @@ test "data that has several heads keeps only the latest, whichever of them the s
   with_server(() => {
     sensei = open_school()
     (kyoshi, shihan, ana) = (hire(sensei, "kyoshi"), hire(sensei, "shihan"), hire(sensei, "ana"))
-    with db.Pool = db.new_pool(), db.Db = test_db.of_scene() {
-      _ = db.execute("update st_member set role = 1 where name in ('kyoshi', 'shihan')")
-    }
-
+    run_sql("update st_member set role = 1 where name in ('kyoshi', 'shihan')")
     restart_with_head(named)
     expect staff_list(shihan) == ["sensei 0 disabled", "kyoshi 0 disabled", "shihan 1", "ana 0"]
     expect [sensei, kyoshi, ana].map(client => client.get("/students").status()) == [401, 401, 200]
@@ -231,20 +227,18 @@ test "a handover that races another change ends as if one of them had come first
   with_server(() => {
     sensei = signed_in("sensei")
     clients = [sensei, hire(sensei, "ana"), hire(sensei, "ben")]
-    paths = [
-      "{path_of(sensei, "ana")}/make_head",
-      match rival {
-        :name_ben => "{path_of(sensei, "ben")}/make_head"
-        :name_ana => "{path_of(sensei, "ana")}/make_head"
-        :name_sensei => "{path_of(sensei, "sensei")}/make_head"
-        :disable_ana => "{path_of(sensei, "ana")}/disable"
-      },
-    ]
-    statuses =
-      simulate(only: [], () => tasks.map_index(2, i => "{sensei.post(paths[i], "").status()}"))
+    handover = "{path_of(sensei, "ana")}/make_head"
+    other = match rival {
+      :name_ben => "{path_of(sensei, "ben")}/make_head"
+      :name_ana => handover
+      :name_sensei => "{path_of(sensei, "sensei")}/make_head"
+      :disable_ana => "{path_of(sensei, "ana")}/disable"
+    }
+
+    replies = race(() => sensei.post(handover, ""), () => sensei.post(other, ""))
     head = clients.first_where(client => client.get("/instructors").status() == 200)
       else panic("there's no head")
-    ended = (statuses + staff_list(head)).join(", ")
+    ended = (replies.map(reply => "{reply.status()}") + staff_list(head)).join(", ")
     expect ended == outcome(rival, true) or ended == outcome(rival, false)
   })
 }

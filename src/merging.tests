@@ -1,11 +1,10 @@
 // Scenes for merging a student who was enrolled twice.
 import csv
 import keys
-import tasks
 import server/scenarios { Reply, TestClient }
 import ./school {
   attend, details, enrolled, flunks, graded, hire, id_of, is_refused, listed, merged, open_school,
-  promoted, put_rule, rows_at, school_keys, span, suspended, with_server,
+  promoted, put_rule, race, rows_at, statuses_of, school_keys, span, suspended, with_server,
 }
 
 with scenarios
@@ -133,7 +132,7 @@ test "of two merges in opposite directions at once, one is saved" {
   with_school(head => {
     neds = [student(head, "Ned", ["2026-01-05"]), student(head, "Ned", ["2026-01-12"])]
     statuses =
-      simulate(only: [], () => tasks.map_index(2, i => merged(head, neds[i], neds[1 - i]).status()))
+      statuses_of(race(() => merged(head, neds[0], neds[1]), () => merged(head, neds[1], neds[0])))
     expect statuses.sorted() == [204, 404]
     left = if statuses[0] == 204 { 0 } else { 1 }
     expect class_days(head, neds[left]) == ["2026-01-05", "2026-01-12"]
@@ -253,11 +252,9 @@ test "a merge that races another change ends as if one of them had come first" {
   rival = each(Rival.all)
   with_school(head => {
     paths = three_records(head)
-    statuses = simulate(only: [], () => tasks.map_index(2, i => {
-      "{(if i == 0 { merged(head, paths[0], paths[1]) } else { send(head, paths, rival) }).status()}"
-    }))
-
-    ended = (statuses + paths.map(path => sizes(head, path))).join(" ")
+    replies = race(() => merged(head, paths[0], paths[1]), () => send(head, paths, rival))
+    ended =
+      (replies.map(reply => "{reply.status()}") + paths.map(path => sizes(head, path))).join(" ")
     expect ended == outcome(rival, true) or ended == outcome(rival, false)
   })
 }

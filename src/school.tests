@@ -2,6 +2,8 @@
 // The clock starts on 2027-03-01.
 import json
 import keys { FakeKeys }
+import sql
+import tasks
 import server/db { Schema }
 import server/scenarios { Reply, TestClient, anonymous, as_user }
 import server/test_db
@@ -139,4 +141,19 @@ pub fn listed(
   reply = client.get("/eligibility?{query}")
   expect reply.status() == 200
   rows_at(reply, "students", fields)
+}
+
+// Sends two requests at once, and returns their replies in the order given. The test is run again
+// for each order of events that's tried.
+pub fn race(first: concurrent fn() -> Reply, second: concurrent fn() -> Reply) -> List<Reply> {
+  simulate(only: [], () => tasks.map_index(2, i => if i == 0 { first() } else { second() }))
+}
+
+pub fn statuses_of(replies: [Reply]) -> List<Int> { replies.map(reply => reply.status()) }
+
+// Runs a statement on the scene's database, behind the server's back.
+pub fn run_sql(statement: Sql) {
+  with db.Pool = db.new_pool(), db.Db = test_db.of_scene() {
+    _ = db.execute(db.unchecked(statement))
+  }
 }

@@ -1,11 +1,9 @@
 import keys
 import tasks
-import server/db
 import server/scenarios
-import server/test_db
 import ./school {
-  attend, details, enrolled, hire, is_refused, open_school, promoted, school_keys, span, suspended,
-  with_server,
+  attend, details, enrolled, hire, is_refused, open_school, promoted, race, run_sql, school_keys,
+  span, statuses_of, suspended, with_server,
 }
 
 with scenarios
@@ -86,12 +84,10 @@ test "classes that an earlier version saved a minute apart still count, and bloc
   with_server(() => {
     head = open_school()
     kim = enrolled(head, details("Kim"))
-    with db.Pool = db.new_pool(), db.Db = test_db.of_scene() {
-      _ = db.execute(db.unchecked("""
-        insert into attendance (student_id, day, starts_at)
-        values (1, '2026-01-05', '18:00'), (1, '2026-01-05', '18:01')
-        """))
-    }
+    run_sql("""
+      insert into attendance (student_id, day, starts_at)
+      values (1, '2026-01-05', '18:00'), (1, '2026-01-05', '18:01')
+      """)
 
     expect head.get("/eligibility?date=2026-02-01").int_at("students.0.figures.classes") == 2
     expect attend(head, kim, "2026-01-05", "19:00").status() == 201
@@ -184,15 +180,9 @@ test "when a promotion and a suspension that clash are sent at once, only one is
   with_server(() => {
     head = open_school()
     (ana, kim) = (hire(head, "ana"), enrolled(head, details("Kim")))
-    statuses = simulate(only: [], () => tasks.map_index(2, i => {
-      if i == 0 {
-        promoted(head, kim, "2026-03-05", 20).status()
-      } else {
-        suspended(ana, kim, "2026-03-01").status()
-      }
-    }))
-
-    expect statuses.sorted() == [201, 409]
+    replies =
+      race(() => promoted(head, kim, "2026-03-05", 20), () => suspended(ana, kim, "2026-03-01"))
+    expect statuses_of(replies).sorted() == [201, 409]
     saved = head.get(kim)
     expect saved.int_at("promotions.size") + saved.int_at("suspensions.size") == 1
   })
