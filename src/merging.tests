@@ -215,36 +215,44 @@ fn send(head: TestClient, paths: [Text], rival: Rival) -> Reply {
   }
 }
 
-// Returns how many classes, suspensions, promotions and results the record has.
-fn sizes(head: TestClient, path: Str) -> Text {
+// Says what a record holds, as in "2 classes, 1 suspension", or that it's "gone".
+fn contents(head: TestClient, path: Str) -> Text {
   shown = head.get(path)
   if shown.status() == 404 { return "gone" }
-  ["classes", "suspensions", "promotions", "results"]
-    .map(part => "{shown.int_at("{part}.size")}")
-    .join("")
+  var counts = List<Text>()
+  for (one, many) in [
+    ("class", "classes"),
+    ("suspension", "suspensions"),
+    ("promotion", "promotions"),
+    ("result", "results"),
+  ] {
+    size = shown.int_at("{many}.size")
+    if size > 0 { counts.push(size.with_noun(one, many)) }
+  }
+
+  counts.join(", ")
 }
 
-// The merge's status, the rival's, and then each record's sizes.
-// The merge's status, the rival's, and then the `sizes` of each of the three records.
+// The merge's status, the rival's, and then the `contents` of each of the three records.
 table outcome(rival: Rival, is_merge_first: Bool) -> Str {
-  :attend          | true  => "204 404 2100 gone 1000"
-  :attend          | false => "204 201 3100 gone 1000"
-  :suspend         | true  => "204 404 2100 gone 1000"
-  :suspend         | false => "204 201 2200 gone 1000"
-  :promote         | true  => "204 404 2100 gone 1000"
-  :promote         | false => "409 201 1000 1110 1000"
-  :grade           | true  => "204 409 2100 gone 1000"
-  :grade           | false => "409 201 1000 1101 1000"
-  :remove          | true  => "204 404 2100 gone 1000"
-  :remove          | false => "404 204 1000 gone 1000"
-  :merge_elsewhere | true  => "204 404 2100 gone 1000"
-  :merge_elsewhere | false => "404 204 1000 gone 2100"
-  :student_attends | true  => "204 409 2100 gone 1000"
-  :student_attends | false => "204 201 2100 gone 1000"
-  :promote_student | true  => "204 409 2100 gone 1000"
-  :promote_student | false => "409 201 1010 1100 1000"
-  :remove_student  | true  => "204 204 gone gone 1000"
-  :remove_student  | false => "404 204 gone 1100 1000"
+  :attend          | true  => "204; 404; 2 classes, 1 suspension; gone; 1 class"
+  :attend          | false => "204; 201; 3 classes, 1 suspension; gone; 1 class"
+  :suspend         | true  => "204; 404; 2 classes, 1 suspension; gone; 1 class"
+  :suspend         | false => "204; 201; 2 classes, 2 suspensions; gone; 1 class"
+  :promote         | true  => "204; 404; 2 classes, 1 suspension; gone; 1 class"
+  :promote         | false => "409; 201; 1 class; 1 class, 1 suspension, 1 promotion; 1 class"
+  :grade           | true  => "204; 409; 2 classes, 1 suspension; gone; 1 class"
+  :grade           | false => "409; 201; 1 class; 1 class, 1 suspension, 1 result; 1 class"
+  :remove          | true  => "204; 404; 2 classes, 1 suspension; gone; 1 class"
+  :remove          | false => "404; 204; 1 class; gone; 1 class"
+  :merge_elsewhere | true  => "204; 404; 2 classes, 1 suspension; gone; 1 class"
+  :merge_elsewhere | false => "404; 204; 1 class; gone; 2 classes, 1 suspension"
+  :student_attends | true  => "204; 409; 2 classes, 1 suspension; gone; 1 class"
+  :student_attends | false => "204; 201; 2 classes, 1 suspension; gone; 1 class"
+  :promote_student | true  => "204; 409; 2 classes, 1 suspension; gone; 1 class"
+  :promote_student | false => "409; 201; 1 class, 1 promotion; 1 class, 1 suspension; 1 class"
+  :remove_student  | true  => "204; 204; gone; gone; 1 class"
+  :remove_student  | false => "404; 204; gone; 1 class, 1 suspension; 1 class"
 }
 
 test "a merge that races another change ends as if one of them had come first" {
@@ -253,8 +261,8 @@ test "a merge that races another change ends as if one of them had come first" {
   with_school(head => {
     paths = three_records(head)
     replies = race(() => merged(head, paths[0], paths[1]), () => send(head, paths, rival))
-    ended =
-      (replies.map(reply => "{reply.status()}") + paths.map(path => sizes(head, path))).join(" ")
+    statuses = replies.map(reply => "{reply.status()}")
+    ended = (statuses + paths.map(path => contents(head, path))).join("; ")
     expect ended == outcome(rival, true) or ended == outcome(rival, false)
   })
 }
@@ -264,6 +272,6 @@ test "a merge whose reply is lost is whole, and a retry with its key gets 204" {
     (paths, keyed) = (three_records(head), head.with_header("idempotency-key", "k"))
     _ = simulate(only: [:lost_reply], () => merged(keyed, paths[0], paths[1]))
     expect merged(keyed, paths[0], paths[1]).status() == 204
-    expect paths.map(path => sizes(head, path)) == ["2100", "gone", "1000"]
+    expect paths.map(path => contents(head, path)) == ["2 classes, 1 suspension", "gone", "1 class"]
   })
 }

@@ -1,4 +1,5 @@
-// Races between changes to one record. With no server in the way, far more orders are tried.
+// Saving records to a database, with no server in the way: changes that race, which lets far more
+// orders be tried than in a scene, and a grading's results.
 import fake_net
 import tasks
 import time { TimeOfDay }
