@@ -96,6 +96,14 @@ test "a name with an accent is listed under its letter" {
   })
 }
 
+test "a name's case, and spaces around it, don't change its place in the list" {
+  with_server(() => {
+    head = open_school()
+    for name in ["kim", " Lee", "Kim", "Ada"] { _ = enrolled(head, details(name)) }
+    expect listed(head, "date=2026-04-25", ["name"]) == ["Ada", "kim", "Kim", " Lee"]
+  })
+}
+
 test "the grading date has to be given, and be a real one" {
   with_server(() => {
     head = open_school()
@@ -132,6 +140,18 @@ test "a student is close if 5 more classes and 30 more days would make up all th
     }
 
     expect head.get("/eligibility?date=2026-06-01&close_days=-1").status() == 400
+  })
+}
+
+test "a margin has up to 1,000 classes and 3,660 days" {
+  with_server(() => {
+    head = open_school()
+    _ = (put_rule(head, 10, "classes >= 1000"), enrolled(head, details("Kim")))
+    expect listed(head, "date=2026-04-25&close_classes=1000") == ["Kim|White|close"]
+    expect listed(head, "date=2026-04-25&close_classes=999") == ["Kim|White|not_yet"]
+    for margin in ["close_classes=1001", "close_days=3661"] {
+      expect head.get("/eligibility?date=2026-04-25&{margin}").status() == 400
+    }
   })
 }
 

@@ -64,6 +64,16 @@ test "logging out ends a session, and a new password ends them all" {
   })
 }
 
+test "a wrong old password changes nothing, and ends no session" {
+  with_server(() => {
+    ana = hire(open_school(), "ana")
+    passwords = `{"old_password": "a wrong guess", "new_password": "a much better one"}`
+    expect is_refused(ana.post("/password", passwords), 403, "bad_password")
+    expect ana.get("/ranks").status() == 200
+    expect try_login("ana", password_of("ana")).status() == 200
+  })
+}
+
 fn restart_with_head(name: Str) {
   start(["HEAD_NAME={name}", "HEAD_PASSWORD={password_of(name)}"])
 }

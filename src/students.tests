@@ -2,8 +2,8 @@ import keys
 import tasks
 import server/scenarios
 import ./school {
-  attend, details, enrolled, hire, is_refused, open_school, promoted, race, run_sql, school_keys,
-  span, statuses_of, suspended, with_server,
+  attend, details, enrolled, hire, is_refused, open_school, promoted, race, rows_at, run_sql,
+  school_keys, span, statuses_of, suspended, with_server,
 }
 
 with scenarios
@@ -21,6 +21,26 @@ test "the head instructor enrolls and removes students" {
     expect ana.delete(kim).status() == 403
     expect head.delete(kim).status() == 204 and head.delete(kim).status() == 404
     expect ana.get("/students").int_at("items.size") == 0
+  })
+}
+
+test "students are listed in pages, in the order that they were enrolled" {
+  with_server(() => {
+    head = open_school()
+    for name in ["Kim", "Ada", "Lee"] { _ = enrolled(head, details(name)) }
+    first = head.get("/students?limit=2")
+    expect rows_at(first, "items", ["name"]) == ["Kim", "Ada"]
+
+    last = head.get("/students?limit=2&after={first.text_at("next")}")
+    expect rows_at(last, "items", ["name"]) == ["Lee"] and not last.body.contains("next")
+  })
+}
+
+test "a name has up to 200 characters" {
+  with_server(() => {
+    head = open_school()
+    expect head.post("/students", details("é".repeat(200))).status() == 201
+    expect head.post("/students", details("é".repeat(201))).status() == 400
   })
 }
 
@@ -58,6 +78,20 @@ test "a class is recorded once, and can be taken back" {
     expect ana.delete("{lee}/classes/{evening}").status() == 404
     expect ana.delete("{kim}/classes/{evening}").status() == 204
     expect ana.get(kim).int_at("classes.size") == 1
+  })
+}
+
+test "a class that's sent again with its key gets the first reply, and the key fits no other" {
+  with_server(() => {
+    head = open_school()
+    (keyed, kim) = (head.with_header("idempotency-key", "k"), enrolled(head, details("Kim")))
+    (first, again) = (attend(keyed, kim, "2026-03-05"), attend(keyed, kim, "2026-03-05"))
+    expect first.status() == 201 and again.status() == 201
+    expect again.int_at("id") == first.int_at("id")
+
+    expect is_refused(attend(head, kim, "2026-03-05"), 409, "already_recorded")
+    expect is_refused(attend(keyed, kim, "2026-03-06"), 409, "key_reused")
+    expect head.get(kim).int_at("classes.size") == 1
   })
 }
 
@@ -156,6 +190,20 @@ test "a suspension lasts at least a day, and can't begin before the student's st
     expect is_refused(suspended(head, kim, "2025-12-31", "2026-03-01"), 409, "before_start")
     expect suspended(head, kim, "2026-03-01", "2026-03-01").status() == 201
     expect is_refused(head.put(kim, details("Kim", started_on: "2026-03-02")), 409, "before_start")
+  })
+}
+
+test "a suspension can't be moved to before the start, or reached under another student's id" {
+  with_server(() => {
+    head = open_school()
+    (kim, lee) = (enrolled(head, details("Kim")), enrolled(head, details("Lee")))
+    id = suspended(head, kim, "2026-03-01", "2026-03-10").int_at("id")
+    early = span("2025-12-31", "2026-03-10")
+    expect is_refused(head.put("{kim}/suspensions/{id}", early), 409, "before_start")
+    expect head.put("{lee}/suspensions/{id}", span("2026-03-02", "2026-03-10")).status() == 404
+    expect head.delete("{lee}/suspensions/{id}").status() == 404
+    expect rows_at(head.get(kim), "suspensions", ["id", "first_day", "last_day"])
+      == ["{id}|2026-03-01|2026-03-10"]
   })
 }
 
