@@ -33,7 +33,8 @@ pub data Record {
   results: Map<Int, Result> = Map(),
 }
 
-// A change loads the whole record, so these bound its cost.
+// A change loads the whole record, so these bound its cost. The claims spell out the numbers that
+// NOTES.md gives, and not these names, so that a slip here fails a proof. Change them together.
 const max_classes = 20_000  // That's a class a day for over 50 years.
 const max_suspensions = 500
 

@@ -1,11 +1,8 @@
 // The everyday changes to a record. Each claims when it's accepted, what it keeps, and that it
-// leaves the rest alone.
+// leaves the rest alone. `max_classes` says why the claims spell out 20,000 and 500.
 part of record
 
 pub fn Record.attend(edit self, class: Class) {
-  // No class is counted twice.
-  claim if (old @classes).any((_, other) => other == class) { fails }
-
   claim succeeds
     == (not is_before(class.day, old @student.started_on)
       and (every _, other in old @classes { not is_same_class(other, class) })

@@ -41,6 +41,7 @@ pub fn Record.merge(edit self, duplicate: Record) {
     }
   }
 
+  // It's still a record that can be saved. `max_classes` says why the limits are spelled out.
   claim if succeeds { @classes.size <= 20_000 and @suspensions.size <= 500 }
   claim if (old self).is_valid() { @is_valid() }
   claim if fails { identical(self, old self) }
@@ -85,10 +86,14 @@ pub fn Record.merge(edit self, duplicate: Record) {
   }
 
   // One entry can't stand for two classes, as 18:00 would for 17:45 and 18:15.
-  if count_distinct(own + missing) < count_distinct(own + offered) { fail Refusal.unclear_classes }
+  if count_classes(own + missing) < count_classes(own + offered) { fail Refusal.unclear_classes }
 
   add_all(edit @classes, missing)
   add_all(edit @suspensions, new_suspensions)
+
+  // The prover can't show that the record is still valid without help. So these steps show that
+  // each suspension came from one of the two records, and then that nothing is before the student's
+  // start.
   prove every id, suspension in @suspensions {
     (old @suspensions).get(id) == some(suspension)
       or any _, moved in duplicate.suspensions { moved == suspension }
@@ -103,6 +108,8 @@ fn Record.has_suspension(self, suspension: Suspension) -> Bool {
   @suspensions.any((_, own) => own == suspension)
 }
 
+// Adds each row under a new id. The last claim says that two new ids never stand for one added row,
+// which `merge` needs to show that no class is counted twice.
 fn add_all<T: Copy + Equal + Owned>(edit rows: Map<Int, T>, added: [T]) {
   claim rows.values() == (old rows).values() + added
   claim every id, kept in old rows { rows.get(id) == some(kept) }
@@ -179,7 +186,7 @@ fn missing_classes(own: [Class], offered: [Class]) -> List<Class> {
 }
 
 // Returns the most classes that these entries show. Taking the earliest each time finds that many.
-fn count_distinct(entries: [Class]) -> Size { missing_classes([], entries).size }
+fn count_classes(entries: [Class]) -> Size { missing_classes([], entries).size }
 
 // The rest is for the claims. It calls none of the code that it judges.
 
