@@ -266,7 +266,7 @@ a line that passes someone who wasn't eligible and has no reason, and any edit t
 build from before gradings can't break those rules while it's still serving.
 
 Each merge checks that the record will show as many separate classes as the two did together, so that
-no entry stands for two. src/record.tests compares that count with a search of every selection.
+no entry stands for two. src/record_merge.tests compares that count with a search of every selection.
 
 ### Only tested
 
@@ -277,7 +277,7 @@ no entry stands for two. src/record.tests compares that count with a search of e
   and with changes that clash with it.
 - A merge is saved, and its duplicate removed, in one transaction. src/merging.tests races that with
   other merges, and with changes to either record.
-- src/lacks.tests reads the words for what a student lacks back as a rule, and checks that they ask
+- src/wording.tests reads the words for what a student lacks back as a rule, and checks that they ask
   for the same, today and after the next birthday. It also checks that the options which are left out
   don't change who is close, and that regrouping a choice doesn't change its words.
 - src/instructors.tests checks that there's just one head instructor, who is enabled and the right one,

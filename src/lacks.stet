@@ -1,4 +1,4 @@
-// Says what a student still lacks.
+// Works out which parts of a rule a student still has to meet. wording.stet puts that into words.
 import ./condition { Condition, is_met }
 import ./standing { Figure, Figures }
 
@@ -120,7 +120,7 @@ fn within_reach(options: [Condition], figures: Figures) -> List<Condition> {
   options.filter(option => is_open(option, start))
 }
 
-fn is_open(option: Condition, figures: Figures) -> Bool {
+pub fn is_open(option: Condition, figures: Figures) -> Bool {
   claim result == not is_out_of_reach(option, figures)
   claim every later: Figures {
     if later.is_no_lower_than(figures) and is_met(option, later) { result }
@@ -165,91 +165,7 @@ fn joined(parts: [Condition], group: Condition) -> Condition {
   if parts is [only] { only } else { group }
 }
 
-// Returns a phrase for each thing that's needed, given what `unmet` returned for these figures.
-pub fn in_words(lacking: Condition, figures: Figures) -> List<Text> {
-  proved require is_lacking(lacking, figures)
-  claim result.size > 0
-
-  match lacking {
-    :at_least(figure, bound) => [too_few(figure, figures.get(figure), bound)]
-    :at_most(figure, bound) => [too_many(figure, figures.get(figure), bound)]
-    :all_of(parts) => parts.flat_map(part => in_words(part, figures))
-    :any_of(parts) => {
-      if parts.is_empty() { return ["a rule that can be met"] }
-      ["either {parts.map(part => as_part(part, figures)).join(" or ")}"]
-    }
-  }
-}
-
-// Returns the phrases to add if a student's next birthday takes them over an upper limit on age,
-// and that changes what they lack. `lacking` is what `unmet` returned for this condition.
-pub fn from_next_birthday(condition: Condition, lacking: Condition, now: Figures) -> List<Text> {
-  if not has_age_limit(condition, now.age) or not is_open(lacking, now) { return [] }
-  older = Figures { ..now, age: now.age + 1 }
-  later = unmet(condition, older) else return []
-  if not is_open(later, older) { return ["from age {older.age}: no way to pass"] }
-  if unordered(later) == unordered(lacking) { return [] }
-
-  proof lacked_all_along(later, now, older)
-  in_words(later, now).map(need => "from age {older.age}: {need}")
-}
-
-// However a rule spells an upper limit, its condition has it as `at_most`.
-fn has_age_limit(condition: Condition, age: Int) -> Bool {
-  match condition {
-    :all_of(parts) | :any_of(parts) => parts.any(part => has_age_limit(part, age))
-    :at_least(_, _) => false
-    :at_most(figure, bound) => figure == :age and bound == age
-  }
-}
-
-// Returns keys for the needs, which stay the same if a rule's parts are reordered or repeated.
-fn unordered(lacking: Condition) -> List<Text> {
-  match lacking {
-    :all_of(parts) => distinct(parts.flat_map(unordered))
-    :any_of(parts) => ["({distinct(parts.map(part => unordered(part).join("&"))).join("|")})"]
-    :at_least(figure, bound) => ["{figure.name}>={bound}"]
-    :at_most(figure, bound) => ["{figure.name}<={bound}"]
-  }
-}
-
-fn distinct(keys: [Text]) -> List<Text> { Set.of(keys).keys().sorted() }
-
-// A group inside another is put in brackets, or "a or b and c" could be read in two ways.
-fn as_part(part: Condition, figures: Figures) -> Text {
-  proved require is_lacking(part, figures)
-
-  phrases = if part is :all_of(needs) {
-    needs.map(need => as_part(need, figures))
-  } else {
-    in_words(part, figures)
-  }
-
-  words = phrases.join(" and ")
-  if part is :all_of(_) | :any_of(_) { "[{words}]" } else { words }
-}
-
-fn too_few(figure: Figure, has: Int, needs: Int) -> Text {
-  (one, many) = unit(figure) else return "age {needs} or over (is {has})"
-  "{(needs - has).with_noun("more {one}", "more {many}")} (has {has} of {needs})"
-}
-
-fn too_many(figure: Figure, has: Int, most: Int) -> Text {
-  proved require most >= 0
-
-  (one, many) = unit(figure) else return "age {most} or under (is {has})"
-  "at most {most.with_noun(one, many)} (has {has})"
-}
-
-// The words for one and for several. An age isn't worded as an amount.
-fn unit(figure: Figure) -> (Str, Str)? {
-  match figure {
-    :classes => ("class", "classes")
-    :days_in_grade => ("day in grade", "days in grade")
-    :months_in_grade => ("month in grade", "months in grade")
-    :age => none
-  }
-}
+// The rest is for the claims.
 
 // The figures miss every limit that this names, and no upper limit is below zero. It names
 // something, or else can't be met.
@@ -295,7 +211,7 @@ pub spec fn has_no_dead_option(lacking: Condition, now: Figures) -> Bool {
 }
 
 // No figure goes down while a student holds a rank, so an upper limit that's passed stays passed.
-spec fn is_out_of_reach(condition: Condition, now: Figures) -> Bool {
+pub spec fn is_out_of_reach(condition: Condition, now: Figures) -> Bool {
   match condition {
     :all_of(parts) => any part in parts { is_out_of_reach(part, now) }
     :any_of(parts) => every part in parts { is_out_of_reach(part, now) }
@@ -333,15 +249,5 @@ proof fn open_to_anyone(lacking: Condition, now: Figures) {
   about is_out_of_reach(lacking, now)
   claim if is_lacking(lacking, now) and not is_out_of_reach(lacking, now) {
     not is_out_of_reach(lacking, lowest)
-  }
-}
-
-// With no dead option either, only lower limits are left, and those were missed earlier too.
-proof fn lacked_all_along(lacking: Condition, earlier: Figures, now: Figures) {
-  require now.is_no_lower_than(earlier)
-  claim if is_lacking(lacking, now)
-      and has_no_dead_option(lacking, now)
-      and not is_out_of_reach(lacking, now) {
-    is_lacking(lacking, earlier)
   }
 }

@@ -1,4 +1,5 @@
 // Decides whether one student is eligible on a grading date.
+import ./birthday
 import ./condition { Condition, is_met }
 import ./dates { Day }
 import ./lacks
@@ -7,6 +8,7 @@ import ./ranks { Level }
 import ./record { Record }
 import ./rule { Rule }
 import ./standing { Margin, Standing, margin_lowers_nothing, standing_on }
+import ./wording
 
 // In the order that they're listed.
 pub type Status = eligible | close | not_yet | no_rule
@@ -39,8 +41,8 @@ pub fn judge(record: Record, rules: Map<Level, Rule>, day: Day, margin: Margin) 
       and rules.get(verdict.standing.level) is some(saved)
       and lacks.unmet(saved.condition, verdict.standing.figures) is some(lacking) {
     verdict.lacks
-        == lacks.in_words(lacking, verdict.standing.figures)
-          + lacks.from_next_birthday(saved.condition, lacking, verdict.standing.figures)
+        == wording.in_words(lacking, verdict.standing.figures)
+          + birthday.warning(saved.condition, lacking, verdict.standing.figures)
       and (verdict.status == :close)
         == is_met(lacking, verdict.standing.figures_after(margin, record, day))
   }
@@ -66,6 +68,6 @@ pub fn judge(record: Record, rules: Map<Level, Rule>, day: Day, margin: Margin) 
   proof margin_lowers_nothing(record, day, margin)
   soon = standing.figures_after(margin, record, day)
   status: Status = if lacks.unmet(lacking, soon) is none { :close } else { :not_yet }
-  warning = lacks.from_next_birthday(rule.condition, lacking, standing.figures)
-  Verdict { standing, status, lacks: lacks.in_words(lacking, standing.figures) + warning }
+  warning = birthday.warning(rule.condition, lacking, standing.figures)
+  Verdict { standing, status, lacks: wording.in_words(lacking, standing.figures) + warning }
 }

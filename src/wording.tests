@@ -1,5 +1,9 @@
+// What a student is told, from the rule's text to the words. This covers lacks.stet and
+// birthday.stet too.
 import error
 import random
+import ./birthday
+import ./lacks { unmet }
 import ./record { Record }
 import ./rule
 import ./samples { date, kim_details }
@@ -69,7 +73,7 @@ test "an option that's out of reach is left out at any depth, unless they all ar
 
 fn kim_is_warned(text: Str) -> List<Text> {
   parsed = rule.parse(text).condition
-  from_next_birthday(parsed, unmet(parsed, kim) else return [], kim)
+  birthday.warning(parsed, unmet(parsed, kim) else return [], kim)
 }
 
 test "an upper limit on age is noticed however it's spelled" {
