@@ -11,7 +11,7 @@ pub fn warning(condition: Condition, lacking: Condition, now: Figures) -> List<T
   older = Figures { ..now, age: now.age + 1 }
   later = unmet(condition, older) else return []
   if not is_open(later, older) { return ["from age {older.age}: no way to pass"] }
-  if unordered(later) == unordered(lacking) { return [] }
+  if need_keys(later) == need_keys(lacking) { return [] }
 
   proof lacked_all_along(later, now, older)
   in_words(later, now).map(need => "from age {older.age}: {need}")
@@ -26,17 +26,19 @@ fn has_age_limit(condition: Condition, age: Int) -> Bool {
   }
 }
 
-// Returns keys for the needs, which stay the same if a rule's parts are reordered or repeated.
-fn unordered(lacking: Condition) -> List<Text> {
+// Returns a key for each need, so that needs compare equal even if a rule's parts are reordered or
+// repeated. That takes sorting them at every depth, and conditions have no order, so each is
+// written as text, such as `(age>=16&classes>=50|classes>=60)`. Nobody is shown these.
+fn need_keys(lacking: Condition) -> List<Text> {
   match lacking {
-    :all_of(parts) => distinct(parts.flat_map(unordered))
-    :any_of(parts) => ["({distinct(parts.map(part => unordered(part).join("&"))).join("|")})"]
+    :all_of(parts) => sorted_set(parts.flat_map(need_keys))
+    :any_of(parts) => ["({sorted_set(parts.map(part => need_keys(part).join("&"))).join("|")})"]
     :at_least(figure, bound) => ["{figure.name}>={bound}"]
     :at_most(figure, bound) => ["{figure.name}<={bound}"]
   }
 }
 
-fn distinct(keys: [Text]) -> List<Text> { Set.of(keys).keys().sorted() }
+fn sorted_set(keys: [Text]) -> List<Text> { Set.of(keys).keys().sorted() }
 
 // With no dead option either, only lower limits are left, and those were missed earlier too.
 proof fn lacked_all_along(lacking: Condition, earlier: Figures, now: Figures) {

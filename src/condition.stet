@@ -10,6 +10,9 @@ pub type Condition =
   | at_least(Figure, Int)
   | at_most(Figure, Int)
 
+// A choice with no options, which nobody can meet. The rule `false` comes out as this too.
+pub const impossible = Condition.any_of([])
+
 const max_number = 1_000_000
 
 pub spec fn is_met(condition: Condition, figures: Figures) -> Bool {

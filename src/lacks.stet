@@ -1,9 +1,9 @@
 // Works out which parts of a rule a student still has to meet. wording.stet puts that into words.
-import ./condition { Condition, is_met }
+import ./condition { Condition, impossible, is_met }
 import ./standing { Figure, Figures }
 
-// No student has a figure below these.
-const lowest = Figures { classes: 0, days_in_grade: 0, months_in_grade: 0, age: 0 }
+// No student has a figure below these, so what's out of a newborn's reach is out of everyone's.
+const newborn = Figures { classes: 0, days_in_grade: 0, months_in_grade: 0, age: 0 }
 
 // Returns the parts of the condition that are in the student's way, or none if they meet it.
 pub fn unmet(condition: Condition, figures: Figures) -> Condition? {
@@ -17,9 +17,7 @@ pub fn unmet(condition: Condition, figures: Figures) -> Condition? {
     :at_least(figure, bound) => if figures.get(figure) >= bound { none } else { condition }
     :at_most(figure, bound) => {
       if figures.get(figure) <= bound { return none }
-
-      // Nobody can meet a limit below zero, so it's a choice with no options, as `false` is.
-      if bound < 0 { Condition.any_of([]) } else { condition }
+      if bound < 0 { impossible } else { condition }
     }
     :all_of(parts) => {
       left = unmet_parts(parts, figures)
@@ -57,7 +55,8 @@ fn unmet_parts(parts: [Condition], figures: Figures) -> List<Condition> {
   left
 }
 
-// Puts the options of an inner choice in its place.
+// Puts the options of an inner choice in its place. One that's `impossible` has none, and drops
+// out.
 fn flattened(options: [Condition]) -> List<Condition> {
   claim every flat in result {
     any option in options { is_option_of(option, flat) }
@@ -78,7 +77,8 @@ spec fn is_option_of(option: Condition, flat: Condition) -> Bool {
   if option is :any_of(inner) { inner.has(flat) } else { flat == option }
 }
 
-// Returns what to offer a student who meets none of these options.
+// Returns what to offer a student who meets none of these options, which is `impossible` if none
+// of them is left.
 fn choice_among(options: [Condition], figures: Figures) -> Condition {
   proved require every option in options {
     option is not :any_of(_)
@@ -111,15 +111,21 @@ fn choice_among(options: [Condition], figures: Figures) -> Condition {
 fn within_reach(options: [Condition], figures: Figures) -> List<Condition> {
   claim result
     == if options.all(option => is_out_of_reach(option, figures)) {
-      options.filter(option => not is_out_of_reach(option, lowest))
+      options.filter(option => not is_out_of_everyones_reach(option))
     } else {
       options.filter(option => not is_out_of_reach(option, figures))
     }
 
-  start = if options.any(option => is_open(option, figures)) { figures } else { lowest }
-  options.filter(option => is_open(option, start))
+  if options.any(option => is_open(option, figures)) {
+    options.filter(option => is_open(option, figures))
+  } else {
+    options.filter(option => is_open_to_anyone(option))
+  }
 }
 
+fn is_open_to_anyone(option: Condition) -> Bool { is_open(option, newborn) }
+
+// Whether a student with these figures could still come to meet it.
 pub fn is_open(option: Condition, figures: Figures) -> Bool {
   claim result == not is_out_of_reach(option, figures)
   claim every later: Figures {
@@ -136,7 +142,7 @@ pub fn is_open(option: Condition, figures: Figures) -> Bool {
 
 // Keeps every group, but only the nearest limit on each side of a figure.
 fn nearest(choices: [Condition]) -> List<Condition> {
-  claim are_distinct(result) and every choice in result { choices.has(choice) }
+  claim has_one_limit_per_side(result) and every choice in result { choices.has(choice) }
   claim every choice in choices {
     any near in result { near == choice or is_as_near(near, choice) }
   }
@@ -168,7 +174,7 @@ fn joined(parts: [Condition], group: Condition) -> Condition {
 // The rest is for the claims.
 
 // The figures miss every limit that this names, and no upper limit is below zero. It names
-// something, or else can't be met.
+// something, or else is `impossible`.
 pub spec fn is_lacking(lacking: Condition, figures: Figures) -> Bool {
   match lacking {
     :all_of(parts) => parts.size > 0 and every part in parts { is_lacking(part, figures) }
@@ -183,13 +189,13 @@ pub spec fn is_lacking(lacking: Condition, figures: Figures) -> Bool {
 pub spec fn has_no_spare_choice(lacking: Condition) -> Bool {
   match lacking {
     :all_of(parts) => parts.size > 1 and every part in parts { has_no_spare_choice(part) }
-    :any_of(parts) => are_distinct(parts)
+    :any_of(parts) => has_one_limit_per_side(parts)
       and every part in parts { part is not :any_of(_) and has_no_spare_choice(part) }
     :at_least(_, _) | :at_most(_, _) => true
   }
 }
 
-spec fn are_distinct(choices: [Condition]) -> Bool {
+spec fn has_one_limit_per_side(choices: [Condition]) -> Bool {
   every figure: Figure {
     choices.count(choice => choice is :at_least(limited, _) and limited == figure) <= 1
       and choices.count(choice => choice is :at_most(limited, _) and limited == figure) <= 1
@@ -203,7 +209,7 @@ pub spec fn has_no_dead_option(lacking: Condition, now: Figures) -> Bool {
     :all_of(parts) => every part in parts { has_no_dead_option(part, now) }
     :any_of(parts) => every part in parts {
       has_no_dead_option(part, now)
-        and not is_out_of_reach(part, lowest)
+        and not is_out_of_everyones_reach(part)
         and if is_out_of_reach(part, now) { is_out_of_reach(lacking, now) }
     }
     :at_least(_, _) | :at_most(_, _) => true
@@ -218,6 +224,10 @@ pub spec fn is_out_of_reach(condition: Condition, now: Figures) -> Bool {
     :at_least(_, _) => false
     :at_most(figure, bound) => now.get(figure) > bound
   }
+}
+
+spec fn is_out_of_everyones_reach(condition: Condition) -> Bool {
+  is_out_of_reach(condition, newborn)
 }
 
 // Nobody goes on to meet the condition without making up `lacking`. And making it up is enough, so
@@ -248,6 +258,6 @@ proof fn still_met(condition: Condition, now: Figures, later: Figures) {
 proof fn open_to_anyone(lacking: Condition, now: Figures) {
   about is_out_of_reach(lacking, now)
   claim if is_lacking(lacking, now) and not is_out_of_reach(lacking, now) {
-    not is_out_of_reach(lacking, lowest)
+    not is_out_of_everyones_reach(lacking)
   }
 }
