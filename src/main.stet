@@ -20,7 +20,7 @@ import ./roster
 import ./rule
 import ./students
 
-// Every change to an existing record goes through `roster.keep_rules`.
+// Every change to an existing record goes through `safeguards.keep_rules`.
 claim never uses Db.write except [
   roster.add,
   roster.update,
