@@ -1,6 +1,6 @@
-// The list is drawn up from records that `roster.each_for_grading` has cut down. This proves that
-// what it leaves out, and the order of the rows, change nothing in a student's standing, or in what
-// the margin adds to it.
+// The list and gradings use records that `visit_cut_down`, in roster_load.stet, has cut down. This
+// proves that what it leaves out, and the order of the rows, change nothing in a student's
+// standing, or in what the margin adds to it.
 part of standing
 
 pub proof fn cut_down_record_is_enough(whole: Record, loaded: Record, day: Day, margin: Margin) {
@@ -17,7 +17,7 @@ pub proof fn cut_down_record_is_enough(whole: Record, loaded: Record, day: Day, 
   same_margin(whole, loaded, day.day_number(), day.day_number() + margin.days)
 }
 
-// What the statements in `each_for_grading` have to load. The rows may come in any order.
+// What the statements in `visit_cut_down` have to load. The rows may come in any order.
 spec fn is_cut_down(whole: Record, loaded: Record, day: Day) -> Bool {
   (first, last) = (loaded.held_since(day).day_number(), day.day_number())
   loaded.student == whole.student

@@ -43,7 +43,7 @@ fn draw_up(edit tx: Tx, asked: Asked) -> List<Line> {
   ladder = Ladder.of(ranks.ladder(edit tx))
   margin = Margin { classes: asked.close_classes, days: asked.close_days }
   var lines = List<Line>()
-  roster.each_for_grading(edit tx, asked.date, (id, record) => {
+  roster.each_for_list(edit tx, asked.date, (id, record) => {
     lines.push(ladder.line_for(id, record, asked.date, margin) else return)
   })
 

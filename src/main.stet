@@ -20,7 +20,7 @@ import ./roster
 import ./rule
 import ./students
 
-// Every change to an existing record goes through `safeguards.keep_rules`.
+// Every change to an existing record goes through safeguards.stet.
 claim never uses Db.write except [
   roster.add,
   roster.update,

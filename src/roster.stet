@@ -12,7 +12,7 @@ import server/row
 import server/tables
 import ./dates { Day }
 import ./record { Class, Promotion, Record, Refusal, Result, Student }
-import ./safeguards { keep_results, keep_rules }
+import ./safeguards
 import ./suspension { Suspension }
 
 pub type Students {}

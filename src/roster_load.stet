@@ -36,10 +36,8 @@ pub fn load(edit tx: Tx, id: Int) -> Record {
 
 const students_per_batch = 50
 
-// Calls `visit` with each student's id and record. To save loading years of attendance, a record
-// has only the classes from the student's last promotion up to `day`, so it's only good for that
-// day. src/cut_down.stet says just what it has to hold, and proves that this is enough.
-pub fn each_for_grading(edit tx: Tx, day: Day, visit: fn(Int, Record)) {
+// Calls `visit` with each student's id, and their record cut down for this day.
+pub fn each_for_list(edit tx: Tx, day: Day, visit: fn(Int, Record)) {
   students = tx.all<Stored<Student>>("select * from {Students.rows()} order by id")
   visit_cut_down(edit tx, students, day, visit)
 }
@@ -50,6 +48,9 @@ pub fn some_for_grading(edit tx: Tx, ids: [Int], day: Day, visit: fn(Int, Record
   visit_cut_down(edit tx, students, day, visit)
 }
 
+// To save loading years of attendance, a record has only the classes from the student's last
+// promotion up to `day`, so it's only good for that day. src/cut_down.stet says just what it has to
+// hold, and proves that this is enough.
 fn visit_cut_down(edit tx: Tx, students: [Stored<Student>], day: Day, visit: fn(Int, Record)) {
   for batch in students.chunks(students_per_batch) {
     var records = Map.of(batch, row => (row.id, Record { student: row.value }))

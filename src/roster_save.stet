@@ -10,7 +10,7 @@ pub fn update(edit tx: Tx, id: Int, change: pure fn(edit Record) fails Refusal) 
     unloaded(),
     declare_tables,
     Record.is_valid,
-    record => keep_rules(edit record, same => keep_results(edit same, change)),
+    record => safeguards.apply(edit record, change),
   ) catch Refusal(refusal) {
     fail as_error(refusal)
   }
@@ -35,10 +35,7 @@ pub fn merge(edit tx: Tx, id: Int, duplicate_id: Int) {
         Record.is_valid,
       )
     },
-    pair => keep_rules(
-      edit pair.kept,
-      kept => keep_results(edit kept, same => same.merge(pair.duplicate)),
-    ),
+    pair => safeguards.apply(edit pair.kept, kept => kept.merge(pair.duplicate)),
   ) catch Refusal(refusal) {
     fail as_error(refusal)
   }
@@ -46,13 +43,22 @@ pub fn merge(edit tx: Tx, id: Int, duplicate_id: Int) {
   remove(edit tx, duplicate_id)
 }
 
-fn as_error(refusal: Refusal) -> error.Error {
-  error.new(refusal.status, "{refusal.message}", code: "{refusal}")
+// Saves each student's result, by their id. The caller has checked that they all fit.
+pub fn add_results(edit tx: Tx, grading: Int, results: Map<Int, Result>) {
+  update_each(edit tx, results.keys(), grading, :add(results))
 }
+
+// Removes all of a grading's results, and the promotions that they made.
+pub fn remove_results(edit tx: Tx, grading: Int) {
+  ids = tx.all<Int>("select student_id from {Results.rows()} where grading_id = {grading}")
+  update_each(edit tx, ids, grading, :undo)
+}
+
+type GradingChange = add(Map<Int, Result>) | undo
 
 // Makes a change to each of these students' records, for a grading that's being recorded or undone.
 // The records have no classes, since a result doesn't depend on them, and there may be millions.
-fn update_each(edit tx: Tx, ids: [Int], change: pure fn(edit Record, Int) fails Refusal) {
+fn update_each(edit tx: Tx, ids: [Int], grading: Int, change: GradingChange) {
   _ = db_group.update_each(
     edit tx,
     ids,
@@ -60,23 +66,17 @@ fn update_each(edit tx: Tx, ids: [Int], change: pure fn(edit Record, Int) fails 
     (record, groups, id) => {
       groups.add(db_group.key(["{id}"]), edit record, declare_all_but_classes, Record.is_valid)
     },
-    (record, id) => keep_rules(edit record, same => change(edit same, id)),
+    (record, id) => match change {
+      :add(results) => safeguards.apply(edit record, same => same.grade(grading, results[id]))
+      :undo => safeguards.undo_grading(edit record, grading)
+    },
   ) catch Refusal(refusal) {
     fail error.other("a change that was checked was then refused as {refusal}")
   }
 }
 
-// Saves each student's result, by their id. The caller has checked that they all fit.
-pub fn add_results(edit tx: Tx, grading: Int, results: Map<Int, Result>) {
-  update_each(edit tx, results.keys(), (record, id) => {
-    keep_results(edit record, same => same.grade(grading, results[id]))
-  })
-}
-
-// Removes all of a grading's results, and the promotions that they made.
-pub fn remove_results(edit tx: Tx, grading: Int) {
-  ids = tx.all<Int>("select student_id from {Results.rows()} where grading_id = {grading}")
-  update_each(edit tx, ids, (record, _) => record.undo_grading(grading))
+fn as_error(refusal: Refusal) -> error.Error {
+  error.new(refusal.status, "{refusal.message}", code: "{refusal}")
 }
 
 fn declare_tables(edit record: Record, edit group: db_group.Tables) {

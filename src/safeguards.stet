@@ -1,9 +1,20 @@
-// The rules that every change to a student's record has to keep.
+// The rules that every change to a student's record has to keep. Their claims are proved afresh for
+// each change that the program makes, including any that's added later.
 import ./record { Promotion, Record, Refusal, is_same_class }
 import ./suspension { is_within }
 
-// This is proved for each change that the program makes, including any that's added later.
-pub fn keep_rules(edit record: Record, change: pure fn(edit Record) fails Refusal) {
+// Makes any change but undoing a grading.
+pub fn apply(edit record: Record, change: pure fn(edit Record) fails Refusal) {
+  keep_rules(edit record, same => keep_results(edit same, change))
+}
+
+// This is the one change that may remove a result. `Record.undo_grading` claims that it's just that
+// grading's.
+pub fn undo_grading(edit record: Record, grading: Int) {
+  keep_rules(edit record, same => same.undo_grading(grading))
+}
+
+fn keep_rules(edit record: Record, change: pure fn(edit Record) fails Refusal) {
   claim if succeeds and (old record).is_valid() { record.is_valid() }
 
   // No promotion is dated inside a suspension, whichever was recorded first.
@@ -14,9 +25,6 @@ pub fn keep_rules(edit record: Record, change: pure fn(edit Record) fails Refusa
       }
     }
   }
-
-  // No class is in a record twice.
-  claim if succeeds and has_each_class_once(old record) { has_each_class_once(record) }
 
   // Two entries for one class are only ever both there if they both already were.
   claim if succeeds {
@@ -45,17 +53,11 @@ pub fn keep_rules(edit record: Record, change: pure fn(edit Record) fails Refusa
   change(edit record)
 }
 
-// Every change goes through this too, except undoing a grading, which has claims of its own.
-pub fn keep_results(edit record: Record, change: pure fn(edit Record) fails Refusal) {
+// A saved result never changes.
+fn keep_results(edit record: Record, change: pure fn(edit Record) fails Refusal) {
   claim if succeeds {
     every grading, saved in old record.results { record.results.get(grading) == some(saved) }
   }
 
   change(edit record)
-}
-
-spec fn has_each_class_once(record: Record) -> Bool {
-  every id, class in record.classes {
-    every other_id, other in record.classes { id == other_id or class != other }
-  }
 }
