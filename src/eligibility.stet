@@ -1,5 +1,4 @@
 // The list that's drawn up before a grading.
-import csv
 import json { Json }
 import text_search
 import unicode
@@ -8,9 +7,10 @@ import server/http { SignedIn }
 import server/sheets
 import server/verbs { Verbs }
 import ./dates { Day }
-import ./line { Ladder, Line, column_formats, headings }
+import ./line { Ladder, Line }
 import ./ranks
 import ./roster
+import ./sheet
 import ./standing { Margin, MarginClasses, MarginDays, default_margin }
 
 pub fn add_routes(edit router: http.Router<Text>) {
@@ -31,11 +31,7 @@ fn show_list(_: SignedIn<Text>, edit tx: Tx, asked: Asked) -> Listing {
 }
 
 fn export_list(_: SignedIn<Text>, edit tx: Tx, asked: Asked) -> http.Response {
-  var sheet = csv.Writer.for_people(',', column_formats())
-  sheet.write_row(headings)
-  for line in draw_up(edit tx, asked) { sheet.write_row(line.cells()) }
-
-  sheets.download("eligibility-{asked.date}.csv", sheet)
+  sheets.download("eligibility-{asked.date}.csv", sheet.of_list(draw_up(edit tx, asked)))
 }
 
 // Returns a line for each student who had started by the date, by status, then rank, then name.

@@ -1,6 +1,5 @@
 // The routes for gradings. A result is in its student's record, and what the panel saw is kept
 // here.
-import csv
 import error
 import json { Json }
 import sql { Row }
@@ -12,11 +11,12 @@ import server/sheets
 import server/tables
 import server/verbs { Verbs }
 import ./dates { Day }
-import ./line { Ladder, column_formats, headings }
+import ./line { Ladder }
 import ./panel { Code, Decision, Graded, SentResult }
 import ./ranks
 import ./record { Result }
 import ./roster
+import ./sheet
 
 type Gradings {}
 Gradings is tables.Shared { name = "grading" }
@@ -134,19 +134,7 @@ fn show_grading(_: SignedIn<Text>, edit tx: Tx, id: Int) -> Grading { load(edit 
 
 fn export_results(_: SignedIn<Text>, edit tx: Tx, id: Int) -> http.Response {
   grading = load(edit tx, id)
-  var sheet = csv.Writer.for_people(',', column_formats() + List.filled(4, csv.ColumnFormat.words))
-  sheet.write_row(headings + ["rule", "outcome", "new_rank", "reason"])
-  for graded in grading.results {
-    added: List<Text> = [
-      graded.rule else "",
-      graded.outcome.name,
-      graded.new_rank else "",
-      graded.reason else "",
-    ]
-    sheet.write_row(graded.line.value.cells() + added)
-  }
-
-  sheets.download("results-{grading.day}.csv", sheet)
+  sheets.download("results-{grading.day}.csv", sheet.of_results(grading.results))
 }
 
 fn load(edit tx: Tx, id: Int) -> Grading {

@@ -1,5 +1,4 @@
 // A student's line of the list, and of the panel's sheet.
-import csv
 import format { Flat }
 import sql { Row }
 import ./dates { Day }
@@ -45,31 +44,4 @@ pub fn Ladder.line_for(self, id: Int, record: Record, day: Day, margin: Margin) 
     lacks: found.lacks,
     standing: Flat(found.standing),
   }
-}
-
-pub const headings: List<Text> = [
-  "id", "name", "rank", "status", "suspended", "since", "classes", "days_in_grade",
-  "months_in_grade", "age", "lacks", "last_failed",
-]
-
-pub fn column_formats() -> List<csv.ColumnFormat> {
-  headings.map(heading => if heading is "name" | "rank" { :words } else { :general })
-}
-
-pub fn Line.cells(self) -> List<Text> {
-  standing = @standing.value
-  [
-    "{@id}",
-    @name,
-    @rank,
-    @status.name,
-    if standing.suspended { "yes" } else { "no" },
-    "{standing.since}",
-    "{standing.figures.classes}",
-    "{standing.figures.days_in_grade}",
-    "{standing.figures.months_in_grade}",
-    "{standing.figures.age}",
-    @lacks.join("; "),
-    if standing.last_failed is some(day) { "{day}" } else { "" },
-  ]
 }
