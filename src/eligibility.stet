@@ -36,7 +36,7 @@ fn export_list(_: SignedIn<Text>, edit tx: Tx, asked: Asked) -> http.Response {
 
 // Returns a line for each student who had started by the date, by status, then rank, then name.
 fn draw_up(edit tx: Tx, asked: Asked) -> List<Line> {
-  ladder = Ladder.of(ranks.ladder(edit tx))
+  ladder = Ladder.of(ranks.load_all(edit tx))
   margin = Margin { classes: asked.close_classes, days: asked.close_days }
   var lines = List<Line>()
   roster.each_for_list(edit tx, asked.date, (id, record) => {

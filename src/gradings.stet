@@ -10,6 +10,7 @@ import server/row
 import server/sheets
 import server/tables
 import server/verbs { Verbs }
+import ./added { Added }
 import ./dates { Day }
 import ./line { Ladder }
 import ./panel { Code, Decision, Graded, SentResult }
@@ -42,7 +43,6 @@ data SentGrading is Json { day: Day, results: SentResults }
 
 data Refused { student: Int, code: Code }
 data Rejection is Json { error: Literal, code: Literal, refused: List<Refused> }
-data Added is Json { id: Int }
 
 type Answer = recorded(Int) | refused(List<Refused>)
 
@@ -75,7 +75,7 @@ fn record_grading(_: Staff<Text>, edit tx: Tx, sent: SentGrading) -> Answer {
 
 // Returns a decision for each result, in the order sent.
 fn decide_all(edit tx: Tx, sent: SentGrading) -> List<Decision> {
-  ladder = Ladder.of(ranks.ladder(edit tx))
+  ladder = Ladder.of(ranks.load_all(edit tx))
   var places = Map<Int, List<Int>>()
   for at, given in sent.results { places.get_or_insert(given.student, []).push(at) }
 

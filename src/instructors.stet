@@ -12,7 +12,7 @@ import server/verbs { Verbs }
 
 pub const accounts = members_sql.Accounts {}
 
-// Every other instructor has role 0.
+const ordinary_role = 0
 pub const head_role = 1
 
 // Leaves the school with one head instructor, who is the one that the settings add, if they do.
@@ -52,7 +52,7 @@ fn head_ids(edit tx: Tx) -> List<Text> {
 // Makes each an ordinary instructor, and disables them, which ends their sessions.
 fn retire(edit tx: Tx, ids: [Text]) {
   for id in ids {
-    members.set_role(edit tx, id, 0, members.allowed_by_app(), accounts)
+    members.set_role(edit tx, id, ordinary_role, members.allowed_by_app(), accounts)
     members.disable(edit tx, id, members.allowed_by_app(), accounts)
   }
 }
@@ -132,5 +132,5 @@ fn make_head(head: Staff<Text>, edit tx: Tx, id: Str) {
   members.set_role(edit tx, id, head_role, members.as_staff(head), accounts)
 
   // A staff caller's own permission doesn't let them step down.
-  members.set_role(edit tx, head.id, 0, members.allowed_by_app(), accounts)
+  members.set_role(edit tx, head.id, ordinary_role, members.allowed_by_app(), accounts)
 }

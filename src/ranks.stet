@@ -1,4 +1,4 @@
-// The school's ladder of ranks, and their saved rules.
+// The school's ranks, and their saved rules.
 import error
 import json { Json }
 import sql { Row }
@@ -30,7 +30,7 @@ pub Ranks is row_ids.Table {
 }
 
 // Returns every rank, from the lowest up.
-pub fn ladder(edit tx: Tx) -> List<Rank> {
+pub fn load_all(edit tx: Tx) -> List<Rank> {
   tx.all<Rank>("select * from {Ranks.rows()} order by level")
 }
 
@@ -48,9 +48,9 @@ pub fn add_routes(edit router: http.Router<Text>) {
   router.change("DELETE /ranks/:level/rule", remove_rule)
 }
 
-data Ladder is Json { items: List<Rank> }
+data RankList is Json { items: List<Rank> }
 
-fn list_ranks(_: SignedIn<Text>, edit tx: Tx) -> Ladder { Ladder { items: ladder(edit tx) } }
+fn list_ranks(_: SignedIn<Text>, edit tx: Tx) -> RankList { RankList { items: load_all(edit tx) } }
 
 data SentRank is Json { name: RankName }
 

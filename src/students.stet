@@ -7,6 +7,7 @@ import server/db { Page, Tx }
 import server/http { Created, SignedIn, Staff }
 import server/owned
 import server/verbs { Verbs }
+import ./added { Added }
 import ./dates { Day }
 import ./ranks
 import ./record { Class, Outcome, Promotion, Student }
@@ -32,8 +33,6 @@ pub fn add_routes(edit router: http.Router<Text>) {
     group.change("POST /students/:id/merge", merge_student)
   })
 }
-
-data Added is Json { id: Int }
 
 fn list_students(_: SignedIn<Text>, edit tx: Tx, wanted: owned.Wanted<200>) -> Page<roster.Entry> {
   roster.page(edit tx, wanted.page())

@@ -1,0 +1,4 @@
+import json { Json }
+
+// The reply of a route that adds something, which gives its id.
+pub data Added is Json { id: Int }
