@@ -1,8 +1,10 @@
 #!/usr/bin/env python3
-"""Runs the built server on a large school, compares its list with a plain day-by-day count, grades it, merges records and hands over."""
-import csv, io, json, os, random, subprocess, time, urllib.error, urllib.request
+"""Runs the built server on a large school, compares its list with a plain day-by-day count, grades it and merges records."""
+import csv, io, json, os, random, subprocess
 from concurrent.futures import ThreadPoolExecutor
 from datetime import date, timedelta
+
+from built_server import call, expect, running
 
 STUDENTS = int(os.environ.get("STUDENTS", 2000))
 
@@ -16,36 +18,6 @@ RULES = {
     20: ("days_in_grade > 365 or not classes < 100",
          lambda f: f["days_in_grade"] > 365 or f["classes"] >= 100),
 }
-
-
-def call(method, path, body=None, token=""):
-    headers = {"content-type": "application/json"}
-    if token:
-        headers["authorization"] = "Bearer " + token
-    data = None if body is None else json.dumps(body).encode()
-    request = urllib.request.Request(os.environ["URL"] + path, data, headers, method=method)
-    try:
-        with urllib.request.urlopen(request, timeout=60) as reply:
-            return reply.status, reply.read().decode("utf-8-sig")
-    except urllib.error.HTTPError as refusal:
-        return refusal.code, refusal.read().decode()
-
-
-def expect(status, method, path, body=None, token=""):
-    began = time.time()
-    got, text = call(method, path, body, token)
-    print(f"{method} {path}: {got} in {time.time() - began:.2f} s")
-    assert got == status, text
-    return text
-
-
-def wait_until_up():
-    for _ in range(600):
-        try:
-            return call("GET", "/healthz")
-        except OSError:
-            time.sleep(0.1)
-    raise SystemExit("the server didn't start")
 
 
 def is_suspended(student, day):
@@ -287,27 +259,6 @@ def check_birthdays(token):
     assert lines
 
 
-def check_racing_handovers(login, token):
-    """The head names two heirs and disables one of them, all at once, and one enabled head is left."""
-    for name in ("ana", "ben"):
-        expect(201, "POST", "/instructors", {**login, "name": name}, token)
-    head, rng = login["name"], random.Random(4)
-    ids = {member["name"]: member["id"] for member in json.loads(call("GET", "/instructors", token=token)[1])["items"]}
-    for _ in range(10):
-        first, second = rng.sample([name for name in ids if name != head], 2)
-        sent = rng.sample([(first, "make_head"), (second, "make_head"), (first, "disable")], 3)
-        with ThreadPoolExecutor(3) as pool:
-            statuses = list(pool.map(lambda one: call("POST", f"/instructors/{ids[one[0]]}/{one[1]}", token=token)[0], sent))
-
-        assert set(statuses) <= {204, 403, 409}, statuses
-        [head] = [name for (name, verb), status in zip(sent, statuses) if (verb, status) == ("make_head", 204)]
-        token = json.loads(call("POST", "/login", {**login, "name": head})[1])["token"]
-        listed = json.loads(call("GET", "/instructors", token=token)[1])["items"]
-        assert [(member["name"], member["disabled"]) for member in listed if member["role"]] == [(head, False)], listed
-        if head != first:
-            assert call("POST", f"/instructors/{ids[first]}/enable", token=token)[0] == 204
-
-
 def check_full_record(student, token):
     path, day = f"/students/{student['id']}", str(student["started"])
     record = json.loads(expect(200, "GET", path, token=token))
@@ -320,12 +271,7 @@ def check_full_record(student, token):
 
 
 def main():
-    login = {"name": "sensei", "password": "a password for this test"}
-    settings = {**os.environ, "HEAD_NAME": login["name"], "HEAD_PASSWORD": login["password"]}
-    server = subprocess.Popen([os.environ["PROGRAM"]], env=settings)
-    try:
-        wait_until_up()
-        token = json.loads(expect(200, "POST", "/login", login))["token"]
+    with running() as token:
         for level, name in [(10, "White"), (20, "Yellow"), (30, "Green")]:
             expect(200, "PUT", f"/ranks/{level}", {"name": name}, token)
         for level, (rule, _) in RULES.items():
@@ -342,10 +288,6 @@ def main():
         check_full_record(students[0], token)
         check_largest_merge(token)
         check_racing_merges(token)
-        check_racing_handovers(login, token)
-    finally:
-        server.terminate()
-        server.wait()
 
 
 main()
