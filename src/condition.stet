@@ -13,6 +13,8 @@ pub type Condition =
 // A choice with no options, which nobody can meet. The rule `false` comes out as this too.
 pub const impossible = Condition.any_of([])
 
+pub fn Condition.is_impossible(self) -> Bool { self is :any_of([]) }
+
 const max_number = 1_000_000
 
 pub spec fn is_met(condition: Condition, figures: Figures) -> Bool {

@@ -1,5 +1,5 @@
 // Puts what a student lacks into words.
-import ./condition { Condition, impossible }
+import ./condition { Condition }
 import ./lacks { is_lacking }
 import ./standing { Figure, Figures }
 
@@ -12,7 +12,7 @@ pub fn in_words(lacking: Condition, figures: Figures) -> List<Text> {
     :at_least(figure, bound) => [too_few(figure, figures.get(figure), bound)]
     :at_most(figure, bound) => [too_many(figure, figures.get(figure), bound)]
     :all_of(parts) => parts.flat_map(part => in_words(part, figures))
-    :any_of(_) if lacking == impossible => ["a rule that can be met"]
+    :any_of(_) if lacking.is_impossible() => ["a rule that can be met"]
     :any_of(parts) => ["either {parts.map(part => as_part(part, figures)).join(" or ")}"]
   }
 }
