@@ -1,7 +1,12 @@
 #!/usr/bin/env python3
-"""Runs the built server on a large school, compares its list with a plain day-by-day count, grades it and merges records."""
-import csv, io, json, os, random, subprocess
+"""Runs the built server on a large school, compares its list with a plain day-by-day count, grades it and merges records.
+
+Each check leaves the school as it found it, which `main` confirms, so they can run in any order.
+To run just some, name them as arguments.
+"""
+import csv, io, json, os, random, subprocess, sys
 from concurrent.futures import ThreadPoolExecutor
+from contextlib import contextmanager
 from datetime import date, timedelta
 
 from built_server import call, expect, running
@@ -24,11 +29,11 @@ def is_suspended(student, day):
     return any(first <= day <= (last or date.max) for first, last in student["suspensions"])
 
 
-def make_student(rng, number):
+def make_student(rng, is_full):
     started = GRADING - timedelta(rng.randrange(-30, 1500))
     later = lambda: started + timedelta(rng.randrange(1, 1500))
-    student = {"id": number, "started": started, "born": started - timedelta(rng.randrange(1500, 9000))}
-    if number <= FULL_RECORDS:
+    student = {"started": started, "born": started - timedelta(rng.randrange(1500, 9000))}
+    if is_full:
         student["classes"] = [(started + timedelta(n // 20), n % 20) for n in range(MAX_CLASSES)]
         student["suspensions"] = [(day, day) for day in (later() for _ in range(MAX_SUSPENSIONS))]
         student["promotions"] = []
@@ -44,7 +49,17 @@ def make_student(rng, number):
     return student
 
 
-def import_students(students):
+def run_sql(statements):
+    """Returns a line for each row of the results."""
+    done = subprocess.run(["psql", "-qAt", "-v", "ON_ERROR_STOP=1", os.environ["DATABASE_URL"]],
+                          input=statements, stdout=subprocess.PIPE, text=True, check=True)
+    return done.stdout.splitlines()
+
+
+def import_students(new):
+    """Saves the students straight to the database, and returns them with their ids."""
+    ids = run_sql(f"select nextval('student_id_seq') from generate_series(1, {len(new)})")
+    students = [{**student, "id": int(id)} for student, id in zip(new, ids, strict=True)]
     lines = []
 
     def copy(table, rows):
@@ -60,8 +75,34 @@ def import_students(students):
          ((s["id"], *row) for s in students for row in s["suspensions"]))
     copy("promotion (student_id, day, level)", ((s["id"], *row) for s in students for row in s["promotions"]))
     lines.append("analyze student, attendance, suspension, promotion;\n")
-    subprocess.run(["psql", "-q", "-v", "ON_ERROR_STOP=1", os.environ["DATABASE_URL"]],
-                   input="\n".join(lines), text=True, check=True)
+    run_sql("\n".join(lines))
+    return students
+
+
+@contextmanager
+def visitors(new):
+    """Adds these students until the block ends, and gives their ids."""
+    ids = [student["id"] for student in import_students(new)]
+    yield ids
+    run_sql(f"delete from student where id = any(array{ids})")
+
+
+def save_rule(level, rule, token):
+    expect(200, "PUT", f"/ranks/{level}/rule", {"rule": rule}, token)
+
+
+@contextmanager
+def white_rule(rule, token):
+    """Replaces White's rule until the block ends."""
+    save_rule(10, rule, token)
+    yield
+    save_rule(10, RULES[10][0], token)
+
+
+def fingerprint():
+    """Changes if any of the school's rows does."""
+    tables = ("rank", "student", "attendance", "suspension", "promotion", "grading", "result", "graded_line")
+    return run_sql("".join(f"select '{table}', count(*), sum(hashtext(saved::text)) from {table} as saved;" for table in tables))
 
 
 def whole_months(first, last):
@@ -192,6 +233,9 @@ def check_racing_gradings(students, token):
         path = f"/gradings/{json.loads(replies[0][1])['id']}"
         assert sorted(pool.map(lambda _: call("DELETE", path, token=token)[0], range(3))) == [204, 404, 404]
 
+    added = [json.loads(taken.result()[1])["id"] for taken in roll]
+    run_sql(f"delete from attendance where id = any(array{added})")
+
 
 def contents(id, token):
     record = json.loads(call("GET", f"/students/{id}", token=token)[1])
@@ -199,58 +243,55 @@ def contents(id, token):
             sorted((row["first_day"], row["last_day"]) for row in record["suspensions"]))
 
 
-def check_largest_merge(token):
+def check_largest_merge(_students, token):
     """Fills an empty record from a full one, and then offers it all of that again."""
-    first = STUDENTS + 1
-    full = {**make_student(random.Random(2), 1), "id": first}
+    full = make_student(random.Random(2), is_full=True)
     empty = {**full, "classes": [], "suspensions": []}
-    import_students([full, {**empty, "id": first + 1}, {**full, "id": first + 2},
-                     {**empty, "id": first + 3, "classes": [(full["started"], 23)]},
-                     {**empty, "id": first + 4, "suspensions": [(full["started"], None)]}])
-    before, kept = contents(first, token), first + 1
-    assert [len(rows) for rows in before] == [MAX_CLASSES, MAX_SUSPENSIONS]
-    for duplicate in (first, first + 2):
-        expect(204, "POST", f"/students/{kept}/merge", {"duplicate": duplicate}, token)
-        expect(404, "GET", f"/students/{duplicate}", token=token)
-        assert contents(kept, token) == before
-    for duplicate in (first + 3, first + 4):
-        assert "record_full" in expect(409, "POST", f"/students/{kept}/merge", {"duplicate": duplicate}, token)
-        assert contents(kept, token) == before and sum(map(len, contents(duplicate, token))) == 1
+    extras = [{**empty, "classes": [(full["started"], 23)]}, {**empty, "suspensions": [(full["started"], None)]}]
+    with visitors([empty, full, full, *extras]) as (kept, first_copy, second_copy, one_class, one_suspension):
+        before = contents(first_copy, token)
+        assert [len(rows) for rows in before] == [MAX_CLASSES, MAX_SUSPENSIONS]
+        for duplicate in (first_copy, second_copy):
+            expect(204, "POST", f"/students/{kept}/merge", {"duplicate": duplicate}, token)
+            expect(404, "GET", f"/students/{duplicate}", token=token)
+            assert contents(kept, token) == before
+        for duplicate in (one_class, one_suspension):
+            assert "record_full" in expect(409, "POST", f"/students/{kept}/merge", {"duplicate": duplicate}, token)
+            assert contents(kept, token) == before and sum(map(len, contents(duplicate, token))) == 1
 
 
-def check_racing_merges(token):
+def check_racing_merges(_students, token):
     """Records are merged into each other while their classes are being recorded, and none is lost."""
-    ids = range(STUDENTS + 6, STUDENTS + 16)
     started = GRADING - timedelta(365)
-    import_students([{"id": id, "born": started, "started": started, "classes": [], "suspensions": [], "promotions": []}
-                     for id in ids])
-    rng = random.Random(3)
-    classes = [(rng.choice(ids), "classes", {"day": str(started + timedelta(n)), "starts_at": "18:00"}) for n in range(300)]
-    merges = [(kept, "merge", {"duplicate": duplicate}) for kept in ids for duplicate in ids if kept != duplicate]
-    sent = classes[:50] + rng.sample(classes[50:] + merges, 250 + len(merges))
-    with ThreadPoolExecutor(8) as pool:
-        statuses = list(pool.map(lambda one: call("POST", f"/students/{one[0]}/{one[1]}", one[2], token)[0], sent))
+    empty = {"born": started, "started": started, "classes": [], "suspensions": [], "promotions": []}
+    with visitors([empty] * 10) as ids:
+        rng = random.Random(3)
+        classes = [(rng.choice(ids), "classes", {"day": str(started + timedelta(n)), "starts_at": "18:00"}) for n in range(300)]
+        merges = [(kept, "merge", {"duplicate": duplicate}) for kept in ids for duplicate in ids if kept != duplicate]
+        sent = classes[:50] + rng.sample(classes[50:] + merges, 250 + len(merges))
+        with ThreadPoolExecutor(8) as pool:
+            statuses = list(pool.map(lambda one: call("POST", f"/students/{one[0]}/{one[1]}", one[2], token)[0], sent))
 
-    assert set(statuses) == {201, 204, 404} and statuses.count(204) == len(ids) - 1, statuses
-    [left] = [id for id in ids if call("GET", f"/students/{id}", token=token)[0] == 200]
-    recorded = sorted(body["day"] for (_, _, body), status in zip(sent, statuses) if status == 201)
-    assert [day for day, _ in contents(left, token)[0]] == recorded
+        assert set(statuses) == {201, 204, 404} and statuses.count(204) == len(ids) - 1, statuses
+        [left] = [id for id in ids if call("GET", f"/students/{id}", token=token)[0] == 200]
+        recorded = sorted(body["day"] for (_, _, body), status in zip(sent, statuses) if status == 201)
+        assert [day for day, _ in contents(left, token)[0]] == recorded
 
 
-def check_long_rule(token):
+def check_long_rule(students, token):
     """A rule that lists as many values as fit mustn't swell the list until it's lost."""
     values = ",".join(str(classes) for classes in range(400, 897))
-    expect(200, "PUT", "/ranks/10/rule", {"rule": f"classes in ({values})"}, token)
-    for path in ("/eligibility", "/eligibility.csv"):
-        size = len(expect(200, "GET", f"{path}?date={GRADING}", token=token))
-        assert size < 300 * STUDENTS, size
+    with white_rule(f"classes in ({values})", token):
+        for path in ("/eligibility", "/eligibility.csv"):
+            size = len(expect(200, "GET", f"{path}?date={GRADING}", token=token))
+            assert size < 300 * len(students), size
 
 
-def check_birthdays(token):
+def check_birthdays(_students, token):
     """Under a limit at each age, every student who falls short is told what their next birthday changes."""
     rule = " or ".join(f"age = {age} and classes >= {30000 + age}" for age in range(4, 32))
-    expect(200, "PUT", "/ranks/10/rule", {"rule": f"classes >= 30100 or ({rule})"}, token)
-    lines = [line for line in lines_by_id(token).values() if line["level"] == 10]
+    with white_rule(f"classes >= 30100 or ({rule})", token):
+        lines = [line for line in lines_by_id(token).values() if line["level"] == 10]
     for line in lines:
         age, classes = line["figures"]["age"], line["figures"]["classes"]
         now, later = line["lacks"]
@@ -259,15 +300,23 @@ def check_birthdays(token):
     assert lines
 
 
-def check_full_record(student, token):
-    path, day = f"/students/{student['id']}", str(student["started"])
-    record = json.loads(expect(200, "GET", path, token=token))
-    extra = {"day": day, "starts_at": "23:00"}
-    assert "record_full" in expect(409, "POST", path + "/classes", extra, token)
-    assert "record_full" in expect(409, "POST", path + "/suspensions", {"first_day": day}, token)
-    expect(204, "DELETE", f"{path}/classes/{record['classes'][0]['id']}", token=token)
-    expect(201, "POST", path + "/classes", extra, token)
-    expect(204, "DELETE", path, token=token)
+def check_full_record(_students, token):
+    full = make_student(random.Random(2), is_full=True)
+    with visitors([full]) as [id]:
+        path, day = f"/students/{id}", str(full["started"])
+        record = json.loads(expect(200, "GET", path, token=token))
+        extra = {"day": day, "starts_at": "23:00"}
+        assert "record_full" in expect(409, "POST", path + "/classes", extra, token)
+        assert "record_full" in expect(409, "POST", path + "/suspensions", {"first_day": day}, token)
+        expect(204, "DELETE", f"{path}/classes/{record['classes'][0]['id']}", token=token)
+        expect(201, "POST", path + "/classes", extra, token)
+        expect(204, "DELETE", path, token=token)
+
+
+CHECKS = {check.__name__: check for check in (
+    check_list, check_grading, check_racing_gradings, check_long_rule, check_birthdays, check_full_record,
+    check_largest_merge, check_racing_merges,
+)}
 
 
 def main():
@@ -275,19 +324,15 @@ def main():
         for level, name in [(10, "White"), (20, "Yellow"), (30, "Green")]:
             expect(200, "PUT", f"/ranks/{level}", {"name": name}, token)
         for level, (rule, _) in RULES.items():
-            expect(200, "PUT", f"/ranks/{level}/rule", {"rule": rule}, token)
+            save_rule(level, rule, token)
 
         rng = random.Random(1)
-        students = [make_student(rng, number) for number in range(1, STUDENTS + 1)]
-        import_students(students)
-        check_list(students, token)
-        check_grading(students, token)
-        check_racing_gradings(students, token)
-        check_long_rule(token)
-        check_birthdays(token)
-        check_full_record(students[0], token)
-        check_largest_merge(token)
-        check_racing_merges(token)
+        students = import_students([make_student(rng, is_full=n < FULL_RECORDS) for n in range(STUDENTS)])
+        at_first = fingerprint()
+        for name in sys.argv[1:] or CHECKS:
+            print(name)
+            CHECKS[name](students, token)
+            assert fingerprint() == at_first, f"{name} left the school changed"
 
 
 main()
