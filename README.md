@@ -1,54 +1,57 @@
 # Belt promotion eligibility
 
-An HTTP service on Postgres that tells a martial arts school who is ready for promotion. The head
-instructor saves a rule for each rank, and instructors record attendance and suspensions. For any
-grading date, it lists who is eligible, who is close and what each student lacks, as JSON or as a
-sheet for the panel. The head instructor then records the grading's results, and what the panel saw
-is kept with them.
+This is an HTTP service that tells a martial arts school who is ready for promotion. The head
+instructor saves a rule for each rank, and instructors record classes and suspensions. For any grading
+date, it lists who is eligible, who is close and what each student lacks, as JSON or as a sheet for the
+panel. The head instructor then records the grading's results. Its data is kept in Postgres.
 
-## Running it
+## Getting your first list
 
-Build it with `stet release`, which writes the server to out/. It takes these settings:
+You need Stet, Postgres and curl. Start the server from this folder, with a name and a password for the
+head instructor. It starts a database of its own, which is empty the first time.
 
-| Setting | What it is |
-|-|-|
-| `DATABASE_URL` | A database on Postgres 14 or later. The server creates its tables. |
-| `HEAD_NAME`, `HEAD_PASSWORD` | The head instructor's account. The server doesn't start until it has one. |
-| `HOST`, `PORT`, `HOSTS` | Where it listens (127.0.0.1:8080 by default), and the names that it answers to. |
+```sh
+HEAD_NAME=sensei HEAD_PASSWORD='a long first password' stet run
+```
 
-A school has one head instructor, whom no route can disable. They hand over to another instructor with
-`POST /instructors/:id/make_head`, and stay on as an ordinary one. That applies at once, even to someone
-who is signed in. A disabled instructor gets 409 `disabled`, and the head's own id changes nothing.
-
-To replace a head who can't hand over, start the server with a new `HEAD_NAME`. The former head becomes
-an ordinary instructor, disabled, and their sessions end. The new head may enable them. A `HEAD_NAME` that
-already has an account, even a former head's, gives it nothing.
-
-So a mistyped `HEAD_NAME` retires the real head, and correcting the setting isn't enough. To recover:
-
-1. Log in under the mistyped name, with the `HEAD_PASSWORD` that the server was started with.
-2. Find the real head's id in `GET /instructors`, and send `POST /instructors/:id/enable` and then
-   `POST /instructors/:id/make_head`.
-3. Log in as the real head, with their old password, and disable the mistyped account.
-
-With `HEAD_NAME` and `HEAD_PASSWORD` set in your shell too:
+Once it's listening, open a second terminal and log in. This also defines `call`, which sends a request
+as the head instructor.
 
 ```sh
 api=http://127.0.0.1:8080
-token=$(curl -s $api/login -d "name=$HEAD_NAME" --data-urlencode "password=$HEAD_PASSWORD" |
+token=$(curl -s $api/login -d name=sensei --data-urlencode 'password=a long first password' |
   sed 's/.*"token":"\([^"]*\)".*/\1/')
-call() { curl -s -w '\n' -H "Authorization: Bearer $token" -X "$1" "$api$2" ${3:+--json "$3"}; }
+call() { curl -s -w '\n' -H "Authorization: Bearer $token" -X "$1" "$api$2" ${3:+--json} ${3:+"$3"}; }
+```
 
+Add a rank and its rule, enroll Kim, record a class and a suspension for her, and ask for the list.
+
+```sh
 call PUT /ranks/10 '{"name": "White"}'
 call PUT /ranks/10/rule '{"rule": "classes >= 3 and months_in_grade >= 6 and age >= 12"}'
 call POST /students '{"name": "Kim", "born_on": "2012-05-01", "started_on": "2026-01-01", "first_level": 10}'
 call POST /students/1/classes '{"day": "2026-01-05", "starts_at": "18:00"}'
 call POST /students/1/suspensions '{"first_day": "2026-03-01", "last_day": "2026-03-10"}'
 call GET '/eligibility?date=2026-07-01'
-call GET '/eligibility.csv?date=2026-07-01'
 ```
 
-Kim is then `close`, and lacks "2 more classes (has 1 of 3)" and "1 more month in grade (has 5 of 6)".
+The last call returns this, on one line. Kim has had her rank for six months, but the suspension paused
+her clock for ten days.
+
+```json
+{"date": "2026-07-01", "students": [{
+  "id": 1, "name": "Kim", "rank": "White", "status": "close",
+  "lacks": ["2 more classes (has 1 of 3)", "1 more month in grade (has 5 of 6)"],
+  "level": 10, "since": "2026-01-01", "suspended": false,
+  "figures": {"classes": 1, "days_in_grade": 171, "months_in_grade": 5, "age": 14},
+  "last_failed": null}]}
+```
+
+The panel's sheet is the same list as CSV.
+
+```sh
+call GET '/eligibility.csv?date=2026-07-01'
+```
 
 ## Rules
 
@@ -66,7 +69,8 @@ with whole numbers, by `=`, `!=`, `<`, `<=`, `>`, `>=` or `in (…)`, and joins 
 A student's status is `eligible`, `close`, `not_yet`, or `no_rule` if their rank has none. They're
 close if `close_classes` more classes (5 by default) and `close_days` more days (30) would make up
 what they lack. Those days begin with the grading date. They all add to age, but only those that no
-recorded suspension covers add to time in grade.
+recorded suspension covers add to time in grade. A student may go over an upper limit before they make
+up what they lack, as by turning 14 under `age <= 13`, so one who is close may never pass.
 
 If a student who still has a way to pass will go over an upper limit on age at their next birthday,
 their `lacks` ends with all that they'd lack a year older, with their other figures unchanged. Under
@@ -80,6 +84,8 @@ A line's `last_failed` is the day of the student's latest failure among the days
 or null. It doesn't affect their status, and rules can't use it.
 
 ## Gradings
+
+This carries on from the example above. It passes Kim although she isn't eligible, so it gives a reason.
 
 ```sh
 call PUT /ranks/20 '{"name": "Yellow"}'
@@ -110,11 +116,15 @@ student removes their results, and the grading stays.
 
 ## Merging a student who was enrolled twice
 
+This enrolls Kim a second time, as student 2, records a class there, and merges that record into her first.
+
 ```sh
+call POST /students '{"name": "Kimberly", "born_on": "2012-05-01", "started_on": "2026-01-01", "first_level": 10}'
+call POST /students/2/classes '{"day": "2026-01-12", "starts_at": "18:00"}'
 call POST /students/1/merge '{"duplicate": 2}'
 ```
 
-That moves the duplicate's classes and suspensions to the student, under new ids, removes the duplicate,
+A merge moves the duplicate's classes and suspensions to the student, under new ids, removes the duplicate,
 and gives 204. The student keeps their own details, promotions and results. A class that's in both
 records, less than 30 minutes apart, is kept once, as the student had it. So is a suspension with the
 same first and last days in both, or with the same first day and no end.
@@ -156,137 +166,93 @@ All but `/login` and `/healthz` need a bearer token. Only the head instructor ma
 | `GET /gradings/:id`, `GET …/results.csv`, **`DELETE /gradings/:id`** | |
 
 A class that starts less than 30 minutes before or after another of that student's on the same day
-gets 409 `already_recorded`. Exactly 30 minutes apart is two classes.
+gets 409 `already_recorded`. Exactly 30 minutes apart is two classes. Removing a student deletes their
+whole record.
 
 It's safe to send a change to a rank, a student or a grading again with the same `idempotency-key`
-header.
-NOTES.md has the smaller rules, and the choices that were made where SPEC.md is silent.
+header. NOTES.md has the smaller rules and the limits.
 
-## What's proved, and what's tested
+## Running it for a school
+
+`stet release` writes the server to out/main, beside the files to ship with it. It takes these settings:
+
+| Setting | What it is |
+|-|-|
+| `DATABASE_URL` | A database on Postgres 14 or later. The server creates its tables. |
+| `HEAD_NAME`, `HEAD_PASSWORD` | The head instructor's account. The server doesn't start until it has one. |
+| `HOST`, `PORT`, `HOSTS` | Where it listens (127.0.0.1:8080 by default), and the names that it answers to. |
+
+These times are for a release, and were measured with the scripts in slow/, on four cores that also ran
+Postgres. On another machine, or with a development build, they may be two or three times as long.
+
+| Job | Seconds |
+|-|-|
+| The list or its sheet, for 20,000 students | 1.2 to 2.8 |
+| Merging a record that has 20,000 classes | about 1 |
+| Grading 300 students who each have 20,000 classes | 5.5, and 1.2 to undo |
+
+### Changing the head instructor
+
+A school has one head instructor, whom no route can disable. They hand over to another instructor with
+`POST /instructors/:id/make_head`, and stay on as an ordinary one. That applies at once, even to someone
+who is signed in. A disabled instructor gets 409 `disabled`, and the head's own id changes nothing.
+
+To replace a head who can't hand over, start the server with a new `HEAD_NAME`. The former head becomes
+an ordinary instructor, disabled, and their sessions end. The new head may enable them. A `HEAD_NAME` that
+already has an account, even a former head's, gives it nothing.
+
+So a mistyped `HEAD_NAME` retires the real head, and correcting the setting isn't enough. To recover:
+
+1. Log in under the mistyped name, with the `HEAD_PASSWORD` that the server was started with.
+2. Find the real head's id in `GET /instructors`, and send `POST /instructors/:id/enable` and then
+   `POST /instructors/:id/make_head`.
+3. Log in as the real head, with their old password, and disable the mistyped account.
+
+## What's proved, and what's only tested
+
+`stet prove --thorough` checks the proofs, and `stet test --thorough --scripts` runs the tests, which need
+Python and `psql`. `stet prove --list-claims` shows each claim exactly.
 
 ### Proved
 
-The proofs are about the code that works things out. They assume that Stet's libraries do as they say.
-These jobs around that code are only tested:
+The proofs are about the code that works things out, and assume that Stet's libraries do as they say.
 
-- Reading a request or a rule's text, and loading and saving data.
-- Handing that code the right student, rules, date and margins, and making the change that a route names.
-- Copying its answers into the list, the sheets and a grading's saved results.
-- The routes' own checks, such as for a date in the future, a start before birth, a student who doesn't
-  exist, or one who is named twice.
-
-A student's figures, for any record and date:
-
-- Their rank is the last one that they had reached, and they're marked as suspended exactly when a
-  suspension covers the date.
-- Days in grade are the days since the last promotion that no suspension covers, so overlapping
-  suspensions never cost a day twice. Months in grade are the whole calendar months that those days
-  fill. As time passes at one rank, neither ever falls, and both stand still during a suspension.
-- The class count is the classes after the last promotion, up to the grading date. On the day of a
-  promotion, it and the days and months in grade are all 0.
-- `last_failed` is the latest failure after the last promotion, up to the grading date, if there is one.
-- Age is the number of birthdays that they've had.
-- To be quick, the list loads only the classes from the start of a student's rank up to the date.
-  Leaving out the others changes no figure or status.
-
-Rules, and what a student lacks:
-
-- A rule is accepted exactly when all it does is compare figures with whole numbers from 0 to
-  1,000,000, and it isn't nested too deeply. None is saved without being accepted.
-- A student is eligible exactly when the rule of the rank that they held that day is true of their
-  figures. src/meaning.stet spells out "true of".
-- A student is told that they lack something exactly when their rank has a rule that they don't pass.
-  They do miss each limit that's named, and they can't pass without making up what's listed for today.
-- Making it up is enough, unless they go over an upper limit meanwhile, as by turning 14 under
-  `age <= 13` or `age != 14`. So a student who is close may never pass. What's added about their next
-  birthday changes no status or figure. That it's added when it should be, and is right, is only tested.
-- They're close exactly when the margin's classes and days would make up what they lack, and a
-  suspended day adds nothing to their time in grade.
-- A choice ("either … or …") never has another choice as an option, and no two of its options are
-  both just a minimum, or both just a maximum, for one figure. It leaves out an option whose upper limit
-  they've already passed, unless that's so of every option. It may still offer one that they can't
-  finish before they pass its limit.
-- No upper limit that's named is below zero, and no choice offers an option that needs one, or `false`.
-- Judging a student never crashes, unless it runs out of stack.
-- Only tested: putting what they lack into words, keeping the other options when they've passed the
-  limits of all, and that the deepest rule doesn't run out of stack.
-
-Each result of a grading:
-
-- It's accepted exactly when none of the codes in the table, from `already_graded` down, applies.
-  Otherwise it gets the first that does. One that's accepted can be added to the student's record.
-- Nobody passes without a reason unless they're eligible that day. A pass goes to the level that was
-  named, or else to the next rank up.
-- What's kept is the student's line of that day's list with the default margins, the text of their
-  rank's rule, the new rank's name, and the outcome and reason that were sent.
-
-Changes to a student's record:
-
-- No change puts a promotion inside a suspension, ranks out of order, or anything before the student's
-  start. Nor does any put a class less than 30 minutes from another on that day.
-- No change leaves a pass without its promotion, or with a second promotion or result on its day.
-- While the student is enrolled, only undoing a grading alters their results. That removes just its own
-  result, and for a pass, its promotion. Removing the student deletes them all, which is only tested.
-- A class, a suspension, a promotion, a result or a correction is accepted exactly when it keeps those
-  rules, the record has room, and a result is the only one of its day and its grading. It's then in the
-  record, with its promotion if it's a pass, and nothing else has changed.
-- Amending or removing an entry changes only that entry. A promotion can be removed exactly when no
-  grading made it.
-- Which code a refused change gets is only tested, beyond what's said here of gradings and merges.
-
-Merging:
-
-- No class is lost. What's proved is that the student keeps all of their own, has an entry less than 30
-  minutes from each of the duplicate's, and gains none that neither record had. That one entry never
-  stands for two classes is checked on every merge.
-- No suspended day is lost or added. The student keeps their own suspensions, and gets each of the
-  duplicate's unless they had one with the same days, so none of theirs gains a copy.
-- Nothing else in the student's record changes, and it stays within its limits. A merge that's refused
-  changes nothing in it.
-- It gets `has_history` or `before_start` exactly when the table of replies says. It gets `suspended`
-  only if a promotion is covered, and `record_full` only if the student would have too many
-  suspensions, or the two records' classes add up to more than the limit.
-- Only tested: that a merge goes ahead whenever it should, that a class in both records counts once
-  toward the limit, and that the duplicate is removed in the same step.
-
-Routes:
-
-- All but `/login` and `/healthz` ask for a signed-in instructor. The list of accounts asks for the
-  head instructor, and so does every route that writes, except those for classes, suspensions and
-  one's own session or password. Checking a password, a token and a role is only tested.
+- **Figures.** A student's rank, classes, time in grade and age are as described above, for any record and
+  date. Overlapping suspensions never cost a day twice, and a promotion starts the new rank from nothing.
+- **Status.** A student is eligible exactly when their rank has a rule that's true of their figures. One
+  who falls short of it is close exactly when the margin would make up what they lack. No rule is saved
+  unless all it does is compare figures with whole numbers.
+- **What a student lacks.** They miss every limit that's found for today, and can't pass without making up
+  what's found. Making it up is enough, unless they go over an upper limit meanwhile.
+- **Gradings.** A result gets the first code that applies, from `already_graded` down, or else is accepted.
+  Nobody passes without a reason unless they're eligible, and what's kept is their line of that day's list.
+- **Records.** No change puts a promotion inside a suspension, ranks out of order, anything before the
+  student's start, or a class less than 30 minutes from another on that day. None leaves a pass without
+  its promotion. While a student is enrolled, only undoing a grading alters their results.
+- **Merging.** The student keeps their own classes, and has an entry less than 30 minutes from each of the
+  duplicate's. No suspended day is lost or added, and none of their suspensions gains a copy.
+- **Routes.** All but `/login` and `/healthz` ask for a signed-in instructor, and those in bold above ask
+  for the head instructor.
 
 ### Checked as it runs
 
-After each change to a record, the server checks that it keeps the rules on promotions, passes and the
-student's start, and that it reads back from the database as it was saved. The database refuses an
-exact repeat of a class, two promotions on one day, a start before birth, and a rank that doesn't exist.
-
-It also refuses two results on one day, a pass without its promotion, a start that's moved past a result,
-a line that passes someone who wasn't eligible and has no reason, and any edit to what a panel saw. So a
-build from before gradings can't break those rules while it's still serving.
-
-Each merge checks that the record will show as many separate classes as the two did together, so that
-no entry stands for two. src/record_merge.tests compares that count with a search of every selection.
+- After each change to a record, the server checks the rules on promotions, passes and the student's
+  start, and that the record reads back as it was saved.
+- Each merge checks that no entry stands for two classes.
+- The database itself refuses an exact repeat of a class, two promotions or results on one day, a pass
+  without its promotion or a reason that it needs, and any edit to what a panel saw.
 
 ### Only tested
 
-- src/model.tests makes random changes, gradings and merges through the routes, and compares the
-  refusals, the saved records and results, the list and the sheet with a plain day-by-day model. That the
-  sheet says the same as the list isn't proved, and nor is the list's order, or that it has every student.
-- A grading is saved or undone in one transaction. src/gradings.tests races that with copies of itself,
-  and with changes that clash with it.
-- A merge is saved, and its duplicate removed, in one transaction. src/merging.tests races that with
-  other merges, and with changes to either record.
-- src/wording.tests reads the words for what a student lacks back as a rule, and checks that they ask
-  for the same, today and after the next birthday. It also checks that the options which are left out
-  don't change who is close, and that regrouping a choice doesn't change its words.
-- src/instructors.tests checks that there's just one head instructor, who is enabled and the right one,
-  after random starts, handovers and changes to accounts, and after two copies start at once. It races a
-  handover with other changes to accounts, and with a start.
-- src/roster.tests and src/students.tests race changes that clash, and src/main.tests tries every
-  route as a stranger and as an instructor.
-- test/large_school.py compares the built server's list and sheet for 2,000 students with a day-by-day
-  count, and needs `psql`. slow/huge_school.sh does so for 20,000, whose list takes 2 to 4 seconds.
-  It also records, races and undoes the largest grading. slow/full_grading.sh does so with 300 full
-  records, which take about 8 seconds to grade and 2 to undo. All three also race merges, and merge a
-  full record, which takes about a second.
+- **The code around the proofs** reads requests and rules, loads and saves data, hands
+  the proved code the right student, rules, date and margins, and copies its answers into the list, the
+  sheets and saved results. src/model.tests compares the whole server with a plain day-by-day model.
+- **The list as a whole** has every student, in order, and the sheet says the same. test/large_school.py
+  checks the built server's list for 2,000 students, and slow/huge_school.sh for 20,000.
+- **The words** for what a student lacks are read back as a rule, and have to ask for the same. Tests also
+  cover the "from age 14" lines, a choice whose options are all out of reach, and the deepest rule.
+- **Refusals** are mostly left to tests. That includes a date in the future, a student who is missing or
+  named twice, which code a refused change gets, and that a merge goes ahead whenever it should.
+- **Requests that clash** are sent at the same time. A grading, or a merge and the removal of its
+  duplicate, has to be saved whole or not at all.
+- **Accounts** have no proofs. Tests check passwords, tokens and roles, and that there's one enabled head.
